@@ -1,0 +1,122 @@
+// A moth's night: it searches, drinks its fill, drifts until it's hungry, and searches again.
+import ./fuel { Drops, Tank }
+import ./scent { Scent }
+import ./search { Gap, Search, Side }
+
+// These are drops for each tick.
+const nectar_sip = 50
+const dew_sip = 12
+const search_cost = 2
+const drift_cost = 4
+
+// With this much dew inside it, a spent moth flies again.
+const enough_dew = 1500
+
+// A moth that's `sated` is too heavy to care for any smell. One that's `spent` can't beat its
+// wings, so it falls to the wet street, where it's `sipping` dew.
+pub type Activity = searching | drinking | sated | spent | sipping
+
+// All that a moth knows of the street in one tick, apart from the wind. `nectar` is what its feet
+// taste, if they're on a source.
+pub data Senses { whiff: Scent? = none, nectar: Scent? = none, is_on_ground: Bool = false }
+
+// The moth grows hungry again when its fuel is down to `appetite`.
+pub type Mind {
+  pub readonly activity: Activity,
+  pub readonly search: Search,
+  pub readonly tank: Tank,
+  appetite: Drops,
+}
+  // It only drinks from a source whose scent it followed, and otherwise only follows one to search.
+  claim if @activity == :drinking { @search.is_surging() }
+  claim if @activity is :sated | :spent | :sipping { @search.trail is none }
+
+pub fn Mind.new(usual_gap: Gap, side: Side, first_meal: Drops, appetite: Drops) -> Mind {
+  claim result.search.trail is none
+
+  Mind {
+    activity: :searching,
+    search: Search.new(usual_gap, side),
+    tank: Tank.new(first_meal),
+    appetite,
+  }
+}
+
+pub fn Mind.tick(edit self, senses: Senses) {
+  spec was_flying = old @activity is :searching | :sated
+  spec is_at_source = old @activity == :drinking and senses.nectar == old @search.trail
+
+  // The search's rules hold for the whole moth.
+  claim @search.trail is none or @search.trail == senses.whiff or @search.trail == old @search.trail
+  claim if @search.width() > old @search.width() { senses.whiff is none }
+  claim if senses.whiff is not none { @search.width() == 0 }
+  claim if old @activity == :searching and @activity != :spent and senses.whiff is not none {
+    @search.is_surging() and @search.trail == senses.whiff
+  }
+
+  // Flying always burns fuel, and nothing else does. Fuel only comes from a source or the street.
+  claim (@tank.burned > old @tank.burned) == (was_flying and @activity != :spent)
+  claim @tank.burned >= old @tank.burned
+  claim if was_flying and old @tank.carried >= drift_cost { @activity != :spent }
+  claim if @tank.drunk != old @tank.drunk { is_at_source or old @activity == :sipping }
+  claim if is_at_source and not old @tank.is_full() { @tank.drunk > old @tank.drunk }
+
+  match @activity {
+    :searching => @hunt(senses)
+    :drinking => @drink(senses.nectar)
+    :sated => @drift()
+    :spent => if senses.is_on_ground { @activity = :sipping }
+    :sipping => @sip_dew()
+  }
+}
+
+// The moth has left the street, and whatever trail it had is behind it.
+pub fn Mind.lose_trail(edit self) {
+  claim @search.trail is none and @search.usual_gap == old @search.usual_gap
+  claim @tank == old @tank
+
+  if @activity == :drinking { @activity = :searching }
+  @search.give_up()
+}
+
+fn Mind.hunt(edit self, senses: Senses) {
+  require @activity == :searching
+
+  if not @tank.burn(search_cost) {
+    @search.give_up()
+    @activity = :spent
+    return
+  }
+
+  @search.sense(senses.whiff)
+  if senses.whiff is not none and senses.nectar == senses.whiff { @activity = :drinking }
+}
+
+// If the source is taken away in the middle of a meal, the moth takes up the search again.
+fn Mind.drink(edit self, nectar: Scent?) {
+  if nectar != @search.trail {
+    @activity = :searching
+    return
+  }
+
+  @tank.drink(nectar_sip)
+  if @tank.is_full() {
+    @search.give_up()
+    @activity = :sated
+  }
+}
+
+fn Mind.drift(edit self) {
+  require @activity == :sated
+
+  if not @tank.burn(drift_cost) {
+    @activity = :spent
+  } else if @tank.carried <= @appetite {
+    @activity = :searching
+  }
+}
+
+fn Mind.sip_dew(edit self) {
+  @tank.drink(dew_sip)
+  if @tank.carried >= enough_dew { @activity = :searching }
+}

@@ -1,0 +1,60 @@
+fn wait_for(edit search: Search, ticks: Int) {
+  for _ in 0..ticks { search.sense(none) }
+}
+
+// How many ticks the surge after a whiff lasts, and then each sweep, if no other whiff comes.
+fn moves_after_a_whiff(usual_gap: Gap) -> List<Int> {
+  var search = Search.new(usual_gap, :left), lengths = List.filled(most_sweeps + 1, 0)
+  search.sense(:violet)
+  while search.trail is not none {
+    lengths[search.sweeps] += 1
+    search.sense(none)
+  }
+
+  lengths
+}
+
+test "a moth that loses the scent sweeps wider and wider, and then gives up" {
+  expect moves_after_a_whiff(2) == [4, 5, 10, 15, 20, 25, 30]
+}
+
+test "a moth that's used to long gaps takes longer over each sweep" {
+  expect moves_after_a_whiff(40) == [9, 24, 48, 72, 96, 120, 144]
+}
+
+test "a moth learns the rhythm of a plume, whatever it expected" (expected: Gap) {
+  gap = each(1, 7, 33, 90)
+  var search = Search.new(expected, :right)
+  for _ in 0..20 {
+    search.sense(:violet)
+    wait_for(edit search, gap)
+  }
+
+  expect search.usual_gap == gap
+}
+
+test "a rival's whiff ends the sweep, and the moth follows the rival" {
+  var search = Search.new(10, :left)
+  search.sense(:violet)
+  wait_for(edit search, 20)
+  expect search.width() == 18
+  search.sense(:jasmine)
+  expect search.is_surging() and search.trail == :jasmine
+}
+
+test "a moth never follows a scent that it hasn't smelled" (whiffs: List<(Scent?, u8)>) {
+  var search = Search.new(10, :left), smelled = Set<Scent>()
+  for (whiff, pause) in whiffs {
+    if whiff is some(scent) { smelled.add(scent) }
+    search.sense(whiff)
+    wait_for(edit search, pause)
+    if search.trail is some(followed) { expect smelled.has(followed) }
+  }
+}
+
+test "a moth that gives up is more patient the next time" {
+  var search = Search.new(1, :left)
+  search.sense(:violet)
+  wait_for(edit search, 90)
+  expect search.trail is none and search.usual_gap == 23
+}
