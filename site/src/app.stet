@@ -3,7 +3,8 @@ import browser
 import gpu
 import graphics
 import ./draw/picture { Picture }
-import ./world { World, ticks_per_second }
+import ./street { ticks_per_second }
+import ./world { World }
 
 // A hidden tab gets no frames, and a slow one gets few, so a frame only catches up by this much.
 const most_ticks_per_frame = 4.0

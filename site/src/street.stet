@@ -6,12 +6,21 @@ import shading { Camera2d, Vec2, clamp, vec2 }
 pub const doorstep_y: F32 = -27
 pub const curb_y: F32 = -23.5
 
+// The world moves in ticks, and speeds are in units for each second.
+pub const ticks_per_second = 30
+pub const tick_seconds: F32 = 1 / F32(ticks_per_second)
+
 // The part of the street that a window shows. `aspect` is its width over its height. A tall window
 // sees more sky, so that there's still room across it for a plume.
 pub fn view_for(aspect: F32) -> Camera2d {
   shape = clamp(aspect, 0.25, 5)
   size = vec2(shape, 1) * max(100, 76 / shape)
   Camera2d { top_left: vec2(-size.x / 2, -size.y), size }
+}
+
+// The air reaches a little past the window, so that things come and go out of sight.
+pub fn air_around(view: Camera2d) -> Camera2d {
+  Camera2d { top_left: view.top_left - 10, size: view.size + 20 }
 }
 
 // A `uv` runs from (0, 0) at the top left of the window to (1, 1).

@@ -2,8 +2,6 @@
 import shading { Camera2d }
 import ./street
 
-pub const ticks_per_second = 30
-
 pub type World { pub readonly view: Camera2d, ticks: Int = 0 }
 
 // `aspect` is the window's width over its height.
@@ -11,6 +9,6 @@ pub fn World.new(aspect: F32) -> World { World { view: street.view_for(aspect) }
 
 pub fn World.resize(edit self, aspect: F32) { @view = street.view_for(aspect) }
 
-pub fn World.time(self) -> F32 { F32(@ticks) / F32(ticks_per_second) }
+pub fn World.time(self) -> F32 { F32(@ticks) * street.tick_seconds }
 
 pub fn World.tick(edit self) { @ticks += 1 }
