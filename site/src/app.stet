@@ -30,7 +30,7 @@ task play {
 
   var last_frame = await Window.next_frame(), ticks_due = 0.0
   graphics.resize_to_display(canvas)
-  var world = World.new(aspect_of(canvas))
+  var world = World.new(aspect_of(canvas), 1)
   var picture = Picture.new(canvas, world)
   loop {
     now = await Window.next_frame()
@@ -48,7 +48,7 @@ task play {
       ticks_due -= 1.0
     }
 
-    picture.draw(canvas, world)
+    picture.draw(canvas, world, F32(1.0 - ticks_due) * street.tick_seconds)
   }
 }
 

@@ -36,3 +36,31 @@ test "a browser without WebGPU is told so" {
   tab = open_tab("/")
   expect tab.is_visible("This page needs WebGPU.")
 }
+
+// How many of the places on a line across the street have a color that passes this test.
+fn count_along(
+  tab: BrowserTab,
+  from: (F64, F64),
+  to: (F64, F64),
+  passes: fn(TestColor) -> Bool,
+) -> Int {
+  var count = 0
+  for k in 0..=30 {
+    share = F64(k) / 30.0
+    if passes(color_at(tab, from.0 + (to.0 - from.0) * share, from.1 + (to.1 - from.1) * share)) {
+      count += 1
+    }
+  }
+
+  count
+}
+
+fn is_violet(color: TestColor) -> Bool { color.b > 110 and color.b > color.r > color.g }
+
+test "violet steam blows downwind from a glowing grate" {
+  set_time_limit(2m)
+  tab = open_street()
+  expect count_along(tab, (-56.0, -14.4), (-50.0, -14.4), is_violet) > 10
+  expect count_along(tab, (-32.0, -45.0), (-32.0, -15.0), is_violet) > 3
+  expect count_along(tab, (-70.0, -45.0), (-70.0, -15.0), is_violet) == 0
+}

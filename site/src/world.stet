@@ -1,14 +1,49 @@
 // Everything that moves in the street. It's all on the CPU, and draw/picture.stet draws it.
-import shading { Camera2d }
-import ./street
+import shading { Camera2d, vec2 }
+import ./plume { Plume }
+import ./scent { Scent }
+import ./source { Source }
+import ./street { tick_seconds, ticks_per_second }
+import ./wind { Wind }
 
-pub type World { pub readonly view: Camera2d, ticks: Int = 0 }
+// There's a plume for every scent, since one drifts on after its source has gone.
+pub type World {
+  pub readonly view: Camera2d,
+  pub readonly wind: Wind,
+  pub readonly sources: List<Source>,
+  pub readonly plumes: List<Plume>,
+  ticks: Int = 0,
+}
 
-// `aspect` is the window's width over its height.
-pub fn World.new(aspect: F32) -> World { World { view: street.view_for(aspect) } }
+// `aspect` is the window's width over its height. The breeze starts out blowing from the grate
+// toward the far corner, and the steam has already had time to get there.
+pub fn World.new(aspect: F32, seed: u32) -> World {
+  view = street.view_for(aspect)
+  var world = World {
+    view,
+    wind: Wind.new(view, aspect.atan() * 1.08, seed),
+    sources: [Source.new(:violet, vec2(view.size.x * -0.33, -15), view)],
+    plumes: Scent.all.map(scent => Plume.new(scent)),
+  }
 
-pub fn World.resize(edit self, aspect: F32) { @view = street.view_for(aspect) }
+  for _ in 0..12 * ticks_per_second { world.tick() }
+  world
+}
 
-pub fn World.time(self) -> F32 { F32(@ticks) * street.tick_seconds }
+pub fn World.resize(edit self, aspect: F32) {
+  @view = street.view_for(aspect)
+  @wind = Wind.new(@view, @wind.lean, u32.wrap(@ticks))
+  for edit source in @sources { source.move_to(source.goal, @view) }
+}
 
-pub fn World.tick(edit self) { @ticks += 1 }
+pub fn World.time(self) -> F32 { F32(@ticks) * tick_seconds }
+
+pub fn World.tick(edit self) {
+  @ticks += 1
+  @wind.tick(@time())
+  for edit plume in @plumes { plume.drift(@wind) }
+  for edit source in @sources {
+    source.tick()
+    @plumes[Int(source.scent)].breathe(source, @wind)
+  }
+}

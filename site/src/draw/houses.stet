@@ -9,7 +9,7 @@ import ./shapes { box, cell_random, cover }
 const usual_width: F32 = 16
 const floor_height: F32 = 7
 const gable_height: F32 = 10
-const night_light = rgb(0.02, 0.027, 0.06)
+const night_light = rgb(0.013, 0.019, 0.044)
 
 type Gable = pointed | stepped | bell | mansard
 

@@ -16,7 +16,7 @@ fn from_flame(at: Vec2) -> Vec2 {
 }
 
 // The light that falls on a wall behind the lamps.
-pub fn light_at(at: Vec2) -> Rgb { flame * (0.3 * exp(-from_flame(at).length() / 4.5)) }
+pub fn light_at(at: Vec2) -> Rgb { flame * (0.2 * exp(-from_flame(at).length() / 4.5)) }
 
 // The pools of light on the ground, which is seen from a low angle.
 pub fn pool_at(at: Vec2) -> Rgb {

@@ -2,13 +2,16 @@
 import browser
 import gpu
 import graphics { Frame, RenderPass, Sampler, Texture }
-import shading { Camera2d, Rgb, black, exp, transparent, vec2 }
+import shading { Camera2d, black, transparent }
 import ../street
 import ../world { World }
+import ./film
 import ./houses
 import ./lamps
+import ./props
 import ./road
 import ./sky
+import ./wisps
 
 // What's kept on the GPU from frame to frame. It suits one size of canvas.
 pub type Picture { town: Texture }
@@ -46,17 +49,36 @@ fn paint_town(width: graphics.Extent, height: graphics.Extent, view: Camera2d) -
   )
 }
 
-pub fn Picture.draw(self, canvas: HTMLCanvasElement, world: World) {
+// `lag` is how many seconds the picture is behind the last tick, which keeps motion smooth between
+// ticks.
+pub fn Picture.draw(self, canvas: HTMLCanvasElement, world: World, lag: F32) {
   var frame = Frame.new(canvas)
   (view, time) = (world.view, world.time())
-  scene = frame.render_to_texture(frame.width, frame.height, transparent, (edit pass) => {
+  scenery = frame.render_to_texture(frame.width, frame.height, transparent, (edit pass) => {
     pass.camera = view
     @draw_street(edit pass, view, time)
+    props.draw(edit pass, world.sources, time)
   })
 
+  lights = frame.render_to_texture(
+    frame.width,
+    frame.height,
+    transparent,
+    (edit pass) => {
+      pass.camera = view
+      for plume in world.plumes { wisps.draw(edit pass, plume, lag) }
+    },
+    sampler: Sampler { repeats: false },
+  )
+
+  glow = film.glow_of(edit frame, lights, view)
   frame.render_to_screen(black, (edit pass) => pass.fill(pixel => {
-    vignette = 1.15 - (pixel.uv - vec2(0.5, 0.5)).length_squared() * 0.9
-    develop(pixel.sample(scene, pixel.uv).rgb() * vignette)
+    film.print(
+      scenery.sample(pixel.uv).rgb(),
+      lights.sample(pixel.uv).rgb(),
+      glow.sample(pixel.uv).rgb(),
+      pixel,
+    )
   }))
 }
 
@@ -73,6 +95,3 @@ fn Picture.draw_street(self, edit pass: RenderPass, view: Camera2d, time: F32) {
     behind * (1 - town.a) + town.rgb()
   })
 }
-
-// Like film, this lets bright colors fade gently toward white.
-fn develop(light: Rgb) -> Rgb { light.map(amount => 1 - exp(-amount * 1.2)) }

@@ -5,7 +5,7 @@ import ../street { curb_y, doorstep_y }
 import ./lamps
 import ./shapes { billows, cell_random }
 
-const night_light = rgb(0.012, 0.016, 0.036)
+const night_light = rgb(0.008, 0.011, 0.026)
 
 // `stone` is how much light the ground gives back, and `tilt` is how far it bends a reflection.
 data Ground { stone: F32, tilt: Vec2 }

@@ -2,8 +2,8 @@
 import shading { Camera2d, Rgb, Vec2, exp, fract, noise, rgb, sin, smoothstep, vec2 }
 import ./shapes { billows, box, cell_random, cover }
 
-const zenith = rgb(0.002, 0.003, 0.012)
-const horizon = rgb(0.014, 0.028, 0.066)
+const zenith = rgb(0.0015, 0.002, 0.009)
+const horizon = rgb(0.009, 0.018, 0.046)
 const moonlight = rgb(0.62, 0.72, 0.9)
 const moon_radius: F32 = 3.4
 
@@ -41,4 +41,4 @@ pub fn far_town(at: Vec2) -> F32 {
   cover(min(roofs, max(min(tower, spire), -belfry)))
 }
 
-pub const far_town_color = rgb(0.007, 0.014, 0.036)
+pub const far_town_color = rgb(0.004, 0.008, 0.023)

@@ -1,0 +1,54 @@
+// The steam from one source. It's a bundle of threads, each a chain of puffs that the wind carries.
+// The source breathes unevenly, so the threads come in lengths, and the eddies tease those apart
+// into wisps. The moths smell the same puffs that the viewer sees.
+import shading { Vec2, exp, noise, smoothstep, vec2 }
+import ./scent { Scent }
+import ./source { Source }
+import ./street { tick_seconds }
+import ./wind { Wind }
+
+pub const thread_count = 12
+pub const puff_life: F32 = 14
+
+// `velocity` is how it moved in the last tick, and `breath` is how thick it was when it was new.
+// `stray` is its own slow drift across the wind, which makes the plume fan out.
+pub data Puff { at: Vec2, velocity: Vec2, stray: Vec2, age: F32, breath: F32 }
+
+// The puffs are in rows, from the oldest, and each row has one for each thread.
+pub type Plume { pub readonly scent: Scent, pub readonly puffs: List<Puff> = [] }
+
+pub fn Plume.new(scent: Scent) -> Plume { Plume { scent } }
+
+// How much of the scent a puff still has, from 0 to 1.
+pub fn Puff.strength(self) -> F32 { @breath * smoothstep(puff_life, puff_life * 0.3, @age) }
+
+pub fn Plume.drift(edit self, wind: Wind) {
+  for edit puff in @puffs {
+    // Steam is hot at first, and rises faster than the air around it.
+    puff.velocity = wind.at(puff.at) + puff.stray - vec2(0, 5 * exp(-puff.age))
+    puff.at += puff.velocity * tick_seconds
+    puff.age += tick_seconds
+  }
+
+  if @puffs.first() is some(oldest) and oldest.age > puff_life {
+    @puffs.remove_range(0, thread_count)
+  }
+}
+
+// Adds a row of puffs across the mouth of the source.
+pub fn Plume.breathe(edit self, from: Source, wind: Wind) {
+  crosswind = wind.breeze.normalize_or_zero().perpendicular()
+  (time, seed) = (from.age, F32(Int(@scent)) * 40)
+  for thread in 0..thread_count {
+    side = F32(thread) / F32(thread_count - 1) * 2 - 1
+    pulse = noise(vec2(time * 1.6, seed + side * 1.5))
+    waver = noise(vec2(time * 1.1, seed + side * 2.2 + 9)) - 0.5
+    @puffs.push(Puff {
+      at: from.at + vec2(side * 2.6, 0),
+      stray: crosswind * (side * 1.5 + waver * 2.2),
+      velocity: Vec2.zero(),
+      age: 0,
+      breath: smoothstep(0.36, 0.62, pulse) * smoothstep(0.1, 0.6, time),
+    })
+  }
+}
