@@ -33,6 +33,13 @@ pub fn Lattice.for_each_near(self, center: Vec2, radius: F32, visit: fn(Int, Vec
 
 fn span_start(position: F32, count: Count) -> Int { position.ceil().to_int_clamped(0, count) }
 
+// The index of the nearest point, unless the place is off the lattice.
+pub fn Lattice.nearest(self, at: Vec2) -> Int? {
+  column = try ((at.x - @origin.x) / @spacing).round().to_int(0, @columns - 1)
+  row = try ((at.y - @origin.y) / @spacing).round().to_int(0, @rows - 1)
+  row * @columns + column
+}
+
 // Blends the values of the four nearest points. Past an edge, it's the value at that edge.
 pub fn Lattice.sample(self, values: [F32], at: Vec2) -> F32 {
   x = clamp((at.x - @origin.x) / @spacing, 0, F32(@columns - 1))

@@ -1,10 +1,14 @@
 // Everything that moves in the street. It's all on the CPU, and draw/picture.stet draws it.
 import shading { Camera2d, vec2 }
+import ./air { Air }
+import ./moth { Moth }
 import ./plume { Plume }
 import ./scent { Scent }
 import ./source { Source }
 import ./street { tick_seconds, ticks_per_second }
 import ./wind { Wind }
+
+pub const moth_count = 3000
 
 // There's a plume for every scent, since one drifts on after its source has gone.
 pub type World {
@@ -12,33 +16,49 @@ pub type World {
   pub readonly wind: Wind,
   pub readonly sources: List<Source>,
   pub readonly plumes: List<Plume>,
-  ticks: Int = 0,
+  pub readonly moths: List<Moth>,
+  pub readonly ticks: Int = 0,
+  air: Air,
 }
 
 // `aspect` is the window's width over its height. The breeze starts out blowing from the grate
 // toward the far corner, and the steam has already had time to get there.
-pub fn World.new(aspect: F32, seed: u32) -> World {
+pub fn World.new(aspect: F32, seed: u32, moths: Size = moth_count) -> World {
   view = street.view_for(aspect)
   var world = World {
     view,
     wind: Wind.new(view, aspect.atan() * 1.08, seed),
     sources: [Source.new(:violet, vec2(view.size.x * -0.33, -15), view)],
     plumes: Scent.all.map(scent => Plume.new(scent)),
+    moths: List.filled_by(moths, k => Moth.new(seed *% 65_536 +% u32.wrap(k), view)),
+    air: Air.new(view),
   }
 
-  for _ in 0..12 * ticks_per_second { world.tick() }
+  for _ in 0..12 * ticks_per_second { world.blow() }
   world
 }
 
 pub fn World.resize(edit self, aspect: F32) {
   @view = street.view_for(aspect)
   @wind = Wind.new(@view, @wind.lean, u32.wrap(@ticks))
+  @air = Air.new(@view)
   for edit source in @sources { source.move_to(source.goal, @view) }
 }
 
 pub fn World.time(self) -> F32 { F32(@ticks) * tick_seconds }
 
 pub fn World.tick(edit self) {
+  @blow()
+  @air.gather(@plumes, @sources)
+  bounds = street.air_around(@view)
+  for edit moth in @moths {
+    moth.tick(@air.senses_at(moth.at, moth.threshold), @wind.at(moth.at))
+    moth.stay_in(bounds)
+  }
+}
+
+// Moves the wind, the sources and their steam. The moths have no effect on any of them.
+fn World.blow(edit self) {
   @ticks += 1
   @wind.tick(@time())
   for edit plume in @plumes { plume.drift(@wind) }

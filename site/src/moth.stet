@@ -1,0 +1,72 @@
+// A moth in flight. It's told only what it senses and how the wind blows where it is. Nothing here
+// can see a source, or another moth.
+import shading { Camera2d, Vec2, direction, modulo, vec2 }
+import ./dice { Dice }
+import ./mind { Mind, Senses }
+import ./street { tick_seconds }
+
+const surge_speed: F32 = 15
+const sweep_speed: F32 = 21
+const roam_speed: F32 = 9
+
+// `velocity` is how it moved in the last tick. It smells a scent that's thicker than `threshold`.
+// `felt_wind` lags the real wind, and `whim` is the angle that it flies at with nothing to follow.
+pub type Moth {
+  pub readonly mind: Mind,
+  pub readonly at: Vec2,
+  pub readonly velocity: Vec2 = Vec2.zero(),
+  pub readonly threshold: F32,
+  felt_wind: Vec2 = Vec2.zero(),
+  whim: F32,
+  dice: Dice,
+}
+
+pub fn Moth.new(seed: u32, view: Camera2d) -> Moth {
+  var dice = Dice.new(seed)
+  mind = Mind.new(
+    usual_gap: dice.between(10, 40).to_int_clamped(1, 90),
+    side: if dice.chance(0.5) { :left } else { :right },
+    first_meal: dice.between(900, 2600).to_int_clamped(0, 3000),
+    appetite: dice.between(1500, 2300).to_int_clamped(0, 3000),
+  )
+  at = street.place_at(street.air_around(view), dice.uv())
+  Moth { mind, at, threshold: dice.between(0.5, 2), whim: dice.between(0, 6.3), dice }
+}
+
+pub fn Moth.tick(edit self, senses: Senses, wind: Vec2) {
+  @mind.tick(senses)
+  @felt_wind = @felt_wind.mix(wind, 0.06)
+  @whim += @dice.between(-0.3, 0.3)
+  @velocity = @velocity.mix(@wanted_velocity(wind), 0.42)
+  @at += @velocity * tick_seconds
+}
+
+fn Moth.wanted_velocity(self, wind: Vec2) -> Vec2 {
+  match @mind.activity {
+    :searching => @search_velocity() + (wind - @felt_wind) * 0.5
+    :sated => wind * 1.1 + direction(@whim) * 5
+    :spent => vec2(wind.x * 0.4 + @whim.sin() * 4, 9)
+    :drinking | :sipping => Vec2.zero()
+  }
+}
+
+// The first sweeps after a whiff still gain ground, which makes a zigzag. Later ones slip back,
+// in case the moth has overshot.
+fn Moth.search_velocity(self) -> Vec2 {
+  (search, upwind) = (@mind.search, -@felt_wind.normalize_or_zero())
+  sideways = upwind.perpendicular() * (if search.side == :left { -1 } else { 1 })
+  if search.trail is none {
+    return direction(@whim) * roam_speed + sideways * 3 - upwind * 2
+  }
+
+  if search.is_surging() { return upwind * surge_speed }
+  sideways * sweep_speed + upwind * (11 - F32(search.sweeps) * 2.6)
+}
+
+// A moth that leaves the air by one edge comes back by the opposite one, with no trail to follow.
+pub fn Moth.stay_in(edit self, air: Camera2d) {
+  inside = @at - air.top_left
+  if 0 <= inside.x <= air.size.x and 0 <= inside.y <= air.size.y { return }
+  @at = air.top_left + vec2(modulo(inside.x, air.size.x), modulo(inside.y, air.size.y))
+  @mind.lose_trail()
+}

@@ -1,0 +1,46 @@
+fn run_for(edit world: World, seconds: Int) {
+  for _ in 0..seconds * ticks_per_second { world.tick() }
+}
+
+// Runs two worlds side by side. Each moth has to be exactly the same in both, until it follows this
+// scent in either. Returns how many never did.
+fn count_untouched(edit one: World, edit other: World, scent: Scent) -> Int {
+  var has_smelled = List.filled(one.moths.size, false)
+  for _ in 0..8 * ticks_per_second {
+    one.tick()
+    other.tick()
+    for k, moth in one.moths {
+      twin = other.moths[k]
+      if moth.mind.search.trail == scent or twin.mind.search.trail == scent {
+        has_smelled[k] = true
+      }
+
+      if not has_smelled[k] { expect moth == twin }
+    }
+  }
+
+  has_smelled.count(smelled => not smelled)
+}
+
+test "where the grate is makes no difference to a moth until it has smelled it" {
+  seed = each(u32(1), 2)
+  var one = World.new(1.6, seed, moths: 300), other = World.new(1.6, seed, moths: 300)
+  other.sources[0].move_to(vec2(10, -8), other.view)
+  expect 50 < count_untouched(edit one, edit other, :violet) < 250
+}
+
+test "many moths find the grate, and far fewer blunder onto it without its steam" {
+  var world = World.new(1.6, 1, moths: 300), steamless = World.new(1.6, 1, moths: 300)
+  var fed = Set<Int>(), lucky = Set<Int>()
+  for _ in 0..20 * ticks_per_second {
+    world.tick()
+    steamless.plumes[0] = Plume.new(:violet)
+    steamless.tick()
+    for k in 0..300 {
+      if world.moths[k].mind.activity == :drinking { fed.add(k) }
+      if steamless.moths[k].mind.activity == :drinking { lucky.add(k) }
+    }
+  }
+
+  expect fed.size > 60 and fed.size > lucky.size * 3
+}
