@@ -8,9 +8,6 @@ import ./scent { Scent }
 import ./source { Source }
 import ./street
 
-// The scent is about this many puffs thick right at a source, even between its breaths.
-const mouth_scent: F32 = 30
-
 // `traces` has a list for each scent, of how many puffs' worth there is at each point.
 pub type Air { lattice: Lattice, traces: List<List<F32>>, sources: List<Source> = [] }
 
@@ -30,25 +27,26 @@ pub fn Air.gather(edit self, plumes: [Plume], sources: [Source]) {
   }
 
   @sources = sources
-  for mouth in sources {
-    edit trace = @traces[Int(mouth.scent)]
-    @lattice.for_each_near(mouth.at, source.reach + 1, (index, _) => {
-      trace[index] += mouth_scent
-    })
+}
+
+// A moth that touches a source both smells and tastes it. Anywhere else, it smells the strongest
+// scent that's over its own `threshold`.
+pub fn Air.senses_at(self, at: Vec2, threshold: F32) -> Senses {
+  nectar = @sources.first_where(near => (near.at - at).length() < source.reach)?.scent
+  Senses {
+    whiff: if nectar is none { @strongest_at(at, threshold) } else { nectar },
+    nectar,
+    is_on_ground: at.y > street.doorstep_y,
   }
 }
 
-// A moth smells the strongest scent where it is, if that's over its own `threshold`.
-pub fn Air.senses_at(self, at: Vec2, threshold: F32) -> Senses {
-  var whiff: Scent? = none, strongest = threshold
-  if @lattice.nearest(at) is some(index) {
-    for scent in Scent.all {
-      amount = @traces[Int(scent)][index]
-      if amount > strongest { (whiff, strongest) = (scent, amount) }
-    }
+fn Air.strongest_at(self, at: Vec2, threshold: F32) -> Scent? {
+  index = try @lattice.nearest(at)
+  var strongest: Scent? = none, most = threshold
+  for scent in Scent.all {
+    amount = @traces[Int(scent)][index]
+    if amount > most { (strongest, most) = (scent, amount) }
   }
 
-  touched =
-    @sources.first_where(mouth => mouth.scent == whiff and (mouth.at - at).length() < source.reach)
-  Senses { whiff, nectar: touched?.scent, is_on_ground: at.y > street.doorstep_y }
+  strongest
 }

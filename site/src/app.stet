@@ -9,6 +9,9 @@ import ./world { World }
 // A hidden tab gets no frames, and a slow one gets few, so a frame only catches up by this much.
 const most_ticks_per_frame = 4.0
 
+// The shutter opens this long before the first frame, so that it already has tracks.
+const head_start_ticks = 5 * ticks_per_second
+
 var screen: HTMLCanvasElement? = none
 var has_gpu: Bool? = none
 
@@ -32,6 +35,11 @@ task play {
   graphics.resize_to_display(canvas)
   var world = World.new(aspect_of(canvas), 1)
   var picture = Picture.new(canvas, world)
+  for _ in 0..head_start_ticks {
+    world.tick()
+    picture.record(world)
+  }
+
   loop {
     now = await Window.next_frame()
     ticks_due += min((now - last_frame) / 1000.0 * F64(ticks_per_second), most_ticks_per_frame)
@@ -45,6 +53,7 @@ task play {
 
     while ticks_due >= 1.0 {
       world.tick()
+      picture.record(world)
       ticks_due -= 1.0
     }
 

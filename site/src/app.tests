@@ -1,66 +1,91 @@
+import shading { Vec2, vec2 }
 import test_tabs { BrowserTab, TestColor, css, open_blank_tab, open_tab, wait }
 
 with test_tabs
 
-// In a window of this size, a unit of the street is four pixels.
+// In a window of this size, a unit of the street is five pixels. After its first frame the page has
+// had two more, which were worth seven and a half ticks.
 fn open_street() -> BrowserTab {
   tab = open_blank_tab()
   tab.add_gpu()
-  tab.resize(640, 400)
-  tab.set_frame_rate(10)
+  tab.resize(800, 500)
+  tab.set_frame_rate(8)
   tab.visit("/")
-  wait(300ms)
+  wait(260ms)
   tab
 }
 
+fn pixel_of(at: Vec2) -> (F64, F64) { (400.0 + F64(at.x) * 5.0, 500.0 + F64(at.y) * 5.0) }
+
 // The color at a place in the street, as street.stet measures it.
-fn color_at(tab: BrowserTab, x: F64, y: F64) -> TestColor {
-  tab.color_at(css("canvas"), 320.0 + x * 4.0, 400.0 + y * 4.0)
+fn color_at(tab: BrowserTab, at: Vec2) -> TestColor {
+  (x, y) = pixel_of(at)
+  tab.color_at(css("canvas"), x, y)
 }
 
-test "the street has a moon, a lamp, a lit window and its reflection" {
+// The share of these places whose color passes a test.
+fn share_of(tab: BrowserTab, places: [Vec2], passes: fn(TestColor) -> Bool) -> F64 {
+  expect places.size >= 10
+  F64(places.count(at => passes(color_at(tab, at)))) / F64(places.size)
+}
+
+// About twenty of the items, evenly spaced.
+fn some_of(places: [Vec2]) -> List<Vec2> {
+  List.filled_by(min(places.size, 20), k => places[k * places.size / min(places.size, 20)])
+}
+
+fn line_of(from: Vec2, to: Vec2) -> List<Vec2> {
+  List.filled_by(20, k => from.mix(to, F32(k) / 19))
+}
+
+fn is_violet(color: TestColor) -> Bool { color.b > 90 and color.b > color.r > color.g }
+
+fn is_golden(color: TestColor) -> Bool { color.r > 130 and color.r > color.b }
+
+fn is_bright(color: TestColor) -> Bool { color.r > 130 }
+
+test "the street has a moon, a lamp, a lit window, its reflection and a glowing grate" {
   set_time_limit(2m)
   tab = open_street()
-  (sky, moon) = (color_at(tab, -70.0, -70.0), color_at(tab, -24.8, -84.5))
+  (sky, moon) = (color_at(tab, vec2(-70, -70)), color_at(tab, vec2(-24.8, -84.5)))
   expect sky.r < sky.b < 90 and moon.b > 150
 
-  (lamp, window, wall) =
-    (color_at(tab, 67.0, -41.5), color_at(tab, -39.6, -45.6), color_at(tab, -47.5, -32.5))
-  expect lamp.r > 220 and window.r > 100 and window.r > window.b and wall.r < 70
+  (lamp, window) = (color_at(tab, vec2(67, -41.5)), color_at(tab, vec2(-39.6, -44.6)))
+  expect lamp.r > 220 and window.r > 100 and window.r > window.b
+  expect color_at(tab, vec2(-47.5, -42.5)).r < 70
 
-  puddle = color_at(tab, 73.4, -15.0)
+  puddle = color_at(tab, vec2(73.4, -15))
   expect puddle.r > 70 and puddle.r > puddle.b
+  expect share_of(tab, line_of(vec2(-55.5, -14.3), vec2(-50, -14.3)), color => color.b > 200) > 0.3
+}
+
+// The test runs a world of its own, which goes just as the page's does, to learn where to look.
+test "the steam, the moths and their tracks are drawn where they are" {
+  set_time_limit(2m)
+  tab = open_street()
+  var twin = World.new(1.6, 1), surges = List<Vec2>(), sweeps = List<Vec2>()
+  for _ in 0..head_start_ticks + 7 {
+    twin.tick()
+    for moth in twin.moths[..25].filter(moth => moth.at.x > -35) {
+      midway = moth.at - moth.velocity / 60
+      if moth.mind.search.is_surging() { surges.push(midway) }
+      if moth.mind.search.sweeps == 1 { sweeps.push(midway) }
+    }
+  }
+
+  expect share_of(tab, some_of(surges), is_golden) > 0.6
+  expect share_of(tab, some_of(sweeps), color => is_violet(color) and is_bright(color)) > 0.6
+
+  steam = twin.plumes[0].puffs.filter(puff => puff.strength() > 0.9).map(puff => puff.at)
+  expect share_of(tab, some_of(steam), is_violet) > 0.7
+  expect share_of(tab, line_of(vec2(-70, -90), vec2(-70, -5)), is_violet) == 0.0
+
+  // These moths leave too faint a track to see, so what shows is their wings.
+  hunters = twin.moths[300..].filter(moth => moth.mind.search.is_surging())
+  expect share_of(tab, some_of(hunters.map(moth => moth.at - moth.velocity / 60)), is_bright) > 0.8
 }
 
 test "a browser without WebGPU is told so" {
   tab = open_tab("/")
   expect tab.is_visible("This page needs WebGPU.")
-}
-
-// How many of the places on a line across the street have a color that passes this test.
-fn count_along(
-  tab: BrowserTab,
-  from: (F64, F64),
-  to: (F64, F64),
-  passes: fn(TestColor) -> Bool,
-) -> Int {
-  var count = 0
-  for k in 0..=30 {
-    share = F64(k) / 30.0
-    if passes(color_at(tab, from.0 + (to.0 - from.0) * share, from.1 + (to.1 - from.1) * share)) {
-      count += 1
-    }
-  }
-
-  count
-}
-
-fn is_violet(color: TestColor) -> Bool { color.b > 110 and color.b > color.r > color.g }
-
-test "violet steam blows downwind from a glowing grate" {
-  set_time_limit(2m)
-  tab = open_street()
-  expect count_along(tab, (-56.0, -14.4), (-50.0, -14.4), is_violet) > 10
-  expect count_along(tab, (-32.0, -45.0), (-32.0, -15.0), is_violet) > 3
-  expect count_along(tab, (-70.0, -45.0), (-70.0, -15.0), is_violet) == 0
 }

@@ -6,7 +6,7 @@ import ./search { Gap, Search, Side }
 // These are drops for each tick.
 const nectar_sip = 50
 const dew_sip = 12
-const search_cost = 2
+const search_cost = 1
 const drift_cost = 4
 
 // With this much dew inside it, a spent moth flies again.

@@ -12,11 +12,11 @@ fn ticks_until_change(edit mind: Mind, senses: Senses) -> Int {
 }
 
 test "a moth drinks its fill, ignores the scent until it's hungry, and searches again" {
-  var mind = Mind.new(10, :left, 1002, 2000)
+  var mind = Mind.new(10, :left, 1001, 2000)
   expect ticks_until_change(edit mind, at_the_grate) == 1 and mind.activity == :drinking
   expect ticks_until_change(edit mind, at_the_grate) == 40 and mind.activity == :sated
   expect ticks_until_change(edit mind, at_the_grate) == 250 and mind.activity == :searching
-  expect (mind.tank.drunk, mind.tank.carried, mind.tank.burned) == (3002, 2000, 1002)
+  expect (mind.tank.drunk, mind.tank.carried, mind.tank.burned) == (3001, 2000, 1001)
 }
 
 test "a moth doesn't land on a source that it can't smell" {
@@ -26,14 +26,14 @@ test "a moth doesn't land on a source that it can't smell" {
 }
 
 test "a moth whose source is taken away stops drinking" {
-  var mind = Mind.new(10, :left, 1002, 2000)
+  var mind = Mind.new(10, :left, 1001, 2000)
   mind.tick(at_the_grate)
   mind.tick(Senses { nectar: each(none, some(Scent.jasmine)) })
   expect mind.activity == :searching and mind.tank.carried == 1000
 }
 
 test "a moth that runs dry falls, sips dew from the street, and flies again" {
-  var mind = Mind.new(10, :left, 20, 2000)
+  var mind = Mind.new(10, :left, 10, 2000)
   expect ticks_until_change(edit mind, Senses { whiff: :violet }) == 11
   mind.tick(at_the_grate)
   expect mind.activity == :spent and mind.search.trail is none

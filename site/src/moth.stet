@@ -5,9 +5,9 @@ import ./dice { Dice }
 import ./mind { Mind, Senses }
 import ./street { tick_seconds }
 
-const surge_speed: F32 = 15
-const sweep_speed: F32 = 21
-const roam_speed: F32 = 9
+const surge_speed: F32 = 10.5
+const sweep_speed: F32 = 20
+const roam_speed: F32 = 8
 
 // `velocity` is how it moved in the last tick. It smells a scent that's thicker than `threshold`.
 // `felt_wind` lags the real wind, and `whim` is the angle that it flies at with nothing to follow.
@@ -24,18 +24,18 @@ pub type Moth {
 pub fn Moth.new(seed: u32, view: Camera2d) -> Moth {
   var dice = Dice.new(seed)
   mind = Mind.new(
-    usual_gap: dice.between(10, 40).to_int_clamped(1, 90),
+    usual_gap: dice.between(8, 30).to_int_clamped(1, 90),
     side: if dice.chance(0.5) { :left } else { :right },
     first_meal: dice.between(900, 2600).to_int_clamped(0, 3000),
     appetite: dice.between(1500, 2300).to_int_clamped(0, 3000),
   )
   at = street.place_at(street.air_around(view), dice.uv())
-  Moth { mind, at, threshold: dice.between(0.5, 2), whim: dice.between(0, 6.3), dice }
+  Moth { mind, at, threshold: dice.between(0.5, 2.5), whim: dice.between(0, 6.3), dice }
 }
 
 pub fn Moth.tick(edit self, senses: Senses, wind: Vec2) {
   @mind.tick(senses)
-  @felt_wind = @felt_wind.mix(wind, 0.06)
+  @felt_wind = @felt_wind.mix(wind, 0.03)
   @whim += @dice.between(-0.3, 0.3)
   @velocity = @velocity.mix(@wanted_velocity(wind), 0.42)
   @at += @velocity * tick_seconds
@@ -43,24 +43,26 @@ pub fn Moth.tick(edit self, senses: Senses, wind: Vec2) {
 
 fn Moth.wanted_velocity(self, wind: Vec2) -> Vec2 {
   match @mind.activity {
-    :searching => @search_velocity() + (wind - @felt_wind) * 0.5
+    :searching => @search_velocity() + (wind - @felt_wind) * 0.3
     :sated => wind * 1.1 + direction(@whim) * 5
     :spent => vec2(wind.x * 0.4 + @whim.sin() * 4, 9)
-    :drinking | :sipping => Vec2.zero()
+    :drinking => @felt_wind * -0.12
+    :sipping => Vec2.zero()
   }
 }
 
-// The first sweeps after a whiff still gain ground, which makes a zigzag. Later ones slip back,
-// in case the moth has overshot.
+// A surge keeps a little of the last sweep's slant, so the moth tends to leave a wisp by the far
+// side, and its next sweep turns back into it. The first sweeps after a whiff still gain ground,
+// which makes a zigzag. Later ones slip back, in case the moth has overshot.
 fn Moth.search_velocity(self) -> Vec2 {
   (search, upwind) = (@mind.search, -@felt_wind.normalize_or_zero())
   sideways = upwind.perpendicular() * (if search.side == :left { -1 } else { 1 })
   if search.trail is none {
-    return direction(@whim) * roam_speed + sideways * 3 - upwind * 2
+    return direction(@whim) * 5 + sideways * roam_speed - upwind * 1.5
   }
 
-  if search.is_surging() { return upwind * surge_speed }
-  sideways * sweep_speed + upwind * (11 - F32(search.sweeps) * 2.6)
+  if search.is_surging() { return upwind * surge_speed + sideways * 5 }
+  sideways * sweep_speed + upwind * (8 - F32(search.sweeps) * 1.6)
 }
 
 // A moth that leaves the air by one edge comes back by the opposite one, with no trail to follow.

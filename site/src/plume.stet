@@ -1,7 +1,7 @@
 // The steam from one source. It's a bundle of threads, each a chain of puffs that the wind carries.
 // The source breathes unevenly, so the threads come in lengths, and the eddies tease those apart
 // into wisps. The moths smell the same puffs that the viewer sees.
-import shading { Vec2, exp, noise, smoothstep, vec2 }
+import shading { Vec2, noise, smoothstep, vec2 }
 import ./scent { Scent }
 import ./source { Source }
 import ./street { tick_seconds }
@@ -19,13 +19,18 @@ pub type Plume { pub readonly scent: Scent, pub readonly puffs: List<Puff> = [] 
 
 pub fn Plume.new(scent: Scent) -> Plume { Plume { scent } }
 
-// How much of the scent a puff still has, from 0 to 1.
-pub fn Puff.strength(self) -> F32 { @breath * smoothstep(puff_life, puff_life * 0.3, @age) }
+// How much of the scent a puff has, from 0 to 1. New steam is unbroken, and the gaps between
+// breaths only open as it cools, so they're longer the further it has gone.
+pub fn Puff.strength(self) -> F32 {
+  thinnest = min(@age * 0.11, 0.42)
+  smoothstep(thinnest - 0.05, thinnest + 0.2, @breath)
+    * smoothstep(puff_life, puff_life * 0.4, @age)
+}
 
 pub fn Plume.drift(edit self, wind: Wind) {
   for edit puff in @puffs {
     // Steam is hot at first, and rises faster than the air around it.
-    puff.velocity = wind.at(puff.at) + puff.stray - vec2(0, 5 * exp(-puff.age))
+    puff.velocity = wind.at(puff.at) + puff.stray - vec2(0, 4 * smoothstep(1.2, 0, puff.age))
     puff.at += puff.velocity * tick_seconds
     puff.age += tick_seconds
   }
@@ -41,14 +46,14 @@ pub fn Plume.breathe(edit self, from: Source, wind: Wind) {
   (time, seed) = (from.age, F32(Int(@scent)) * 40)
   for thread in 0..thread_count {
     side = F32(thread) / F32(thread_count - 1) * 2 - 1
-    pulse = noise(vec2(time * 1.6, seed + side * 1.5))
+    pulse = noise(vec2(time * 2, seed + side * 1.5))
     waver = noise(vec2(time * 1.1, seed + side * 2.2 + 9)) - 0.5
     @puffs.push(Puff {
       at: from.at + vec2(side * 2.6, 0),
       stray: crosswind * (side * 1.5 + waver * 2.2),
       velocity: Vec2.zero(),
       age: 0,
-      breath: smoothstep(0.36, 0.62, pulse) * smoothstep(0.1, 0.6, time),
+      breath: pulse * smoothstep(0.1, 0.6, time),
     })
   }
 }

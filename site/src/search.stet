@@ -4,13 +4,13 @@
 import ./scent { Scent }
 
 // A moth gives up when this many sweeps in a row have found nothing.
-pub const most_sweeps = 6
+pub const most_sweeps = 7
 
 // A silence that's longer than this is learned as if it were this long.
 pub const longest_gap = 90
 
 // Any whiff is worth this many ticks of surging, and any sweep takes at least as long.
-const shortest_move = 4
+const shortest_move = 3
 
 pub type Gap = Int where 1 <= it <= longest_gap
 
@@ -39,7 +39,9 @@ pub fn Search.is_surging(self) -> Bool { @trail is not none and @sweeps == 0 }
 
 // The width of the sweep that's under way, or 0 if there's none. A moth that's used to long gaps
 // sweeps wide, and one that's used to short gaps sweeps tight.
-pub fn Search.width(self) -> Int { @sweeps * (shortest_move + @usual_gap / 2) }
+pub fn Search.width(self) -> Int {
+  if @sweeps == 0 { 0 } else { shortest_move + @sweeps * (2 + @usual_gap / 3) }
+}
 
 // One tick passes, with this on the antennae.
 pub fn Search.sense(edit self, whiff: Scent?) {

@@ -15,11 +15,11 @@ fn moves_after_a_whiff(usual_gap: Gap) -> List<Int> {
 }
 
 test "a moth that loses the scent sweeps wider and wider, and then gives up" {
-  expect moves_after_a_whiff(2) == [4, 5, 10, 15, 20, 25, 30]
+  expect moves_after_a_whiff(2) == [3, 5, 7, 9, 11, 13, 15, 17]
 }
 
 test "a moth that's used to long gaps takes longer over each sweep" {
-  expect moves_after_a_whiff(40) == [9, 24, 48, 72, 96, 120, 144]
+  expect moves_after_a_whiff(40) == [8, 18, 33, 48, 63, 78, 93, 108]
 }
 
 test "a moth learns the rhythm of a plume, whatever it expected" (expected: Gap) {
@@ -37,7 +37,7 @@ test "a rival's whiff ends the sweep, and the moth follows the rival" {
   var search = Search.new(10, :left)
   search.sense(:violet)
   wait_for(edit search, 20)
-  expect search.width() == 18
+  expect search.width() == 13
   search.sense(:jasmine)
   expect search.is_surging() and search.trail == :jasmine
 }
@@ -56,5 +56,5 @@ test "a moth that gives up is more patient the next time" {
   var search = Search.new(1, :left)
   search.sense(:violet)
   wait_for(edit search, 90)
-  expect search.trail is none and search.usual_gap == 23
+  expect search.trail is none and search.usual_gap == 21
 }

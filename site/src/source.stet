@@ -5,7 +5,7 @@ import ./scent { Scent }
 import ./street { curb_y, tick_seconds }
 
 // A moth that's this near can drink.
-pub const reach: F32 = 3.6
+pub const reach: F32 = 4.4
 
 // It glides toward `goal`, which is where the viewer last put it. `age` is in seconds.
 pub data Source { scent: Scent, at: Vec2, goal: Vec2, age: F32 = 0 }

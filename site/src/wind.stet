@@ -32,7 +32,7 @@ pub type Wind {
 }
 
 pub fn Wind.new(view: Camera2d, lean: F32, seed: u32) -> Wind {
-  (air, lattice) = (street.air_around(view), Lattice.new(view, 1.6))
+  (air, lattice) = (street.air_around(view), Lattice.new(view, 2))
   var dice = Dice.new(seed), eddies = List<Eddy>()
   for _ in 0..(air.size.x * air.size.y / area_per_eddy).to_int_clamped(0, 999) {
     eddy = Eddy.random(air, edit dice)

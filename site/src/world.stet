@@ -27,14 +27,14 @@ pub fn World.new(aspect: F32, seed: u32, moths: Size = moth_count) -> World {
   view = street.view_for(aspect)
   var world = World {
     view,
-    wind: Wind.new(view, aspect.atan() * 1.08, seed),
+    wind: Wind.new(view, aspect.atan() * 1.02, seed),
     sources: [Source.new(:violet, vec2(view.size.x * -0.33, -15), view)],
     plumes: Scent.all.map(scent => Plume.new(scent)),
     moths: List.filled_by(moths, k => Moth.new(seed *% 65_536 +% u32.wrap(k), view)),
     air: Air.new(view),
   }
 
-  for _ in 0..12 * ticks_per_second { world.blow() }
+  for _ in 0..8 * ticks_per_second { world.blow() }
   world
 }
 

@@ -44,3 +44,24 @@ test "many moths find the grate, and far fewer blunder onto it without its steam
 
   expect fed.size > 60 and fed.size > lucky.size * 3
 }
+
+// The mean width of the first sweeps that moths make between these distances from the grate.
+fn first_sweep_width(edit world: World, from: F32, to: F32) -> F64 {
+  var total = 0, count = 0
+  for _ in 0..20 * ticks_per_second {
+    world.tick()
+    for moth in world.moths {
+      if moth.mind.search.sweeps == 1 and from < (moth.at - world.sources[0].at).length() < to {
+        total += moth.mind.search.width()
+        count += 1
+      }
+    }
+  }
+
+  F64(total) / F64(count)
+}
+
+test "the zigzags narrow toward the grate" {
+  var near = World.new(1.6, 1, moths: 300), far = World.new(1.6, 1, moths: 300)
+  expect first_sweep_width(edit near, 0, 20) < first_sweep_width(edit far, 50, 200) * 0.85
+}

@@ -26,7 +26,7 @@ pub fn glow_of(edit frame: Frame, lights: Texture, view: Camera2d) -> Texture {
 
 // The glow hangs in the air, and also lights the walls and stones behind it.
 pub fn print(scenery: Rgb, lights: Rgb, glow: Rgb, pixel: Fragment) -> Rgb {
-  light = scenery + lights + glow * (scenery.min(gray(0.02)) * 40 + 0.25)
+  light = scenery + lights + glow * (scenery.min(gray(0.02)) * 14 + 0.18)
   vignette = 1.1 - (pixel.uv - vec2(0.5, 0.5)).length_squared() * 0.9
 
   // Bright colors bleach toward white, and a little grain keeps the dark sky from showing bands.

@@ -29,7 +29,7 @@ fn House.numbered(number: Int) -> House {
     half_width: (right - left) / 2,
     floors: floor(2.6 + random(number + 611) * 1.9),
     gable: Gable.all[(number * 3 + number / 3).floor_mod(4)],
-    paint: rgb(0.5, 0.24, 0.2).mix(rgb(0.2, 0.32, 0.36), random(number + 800))
+    paint: rgb(0.38, 0.2, 0.19).mix(rgb(0.13, 0.24, 0.3), random(number + 800))
       * (0.55 + random(number + 900) * 0.6),
     number: F32(number),
   }

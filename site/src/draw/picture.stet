@@ -5,19 +5,38 @@ import graphics { Frame, RenderPass, Sampler, Texture }
 import shading { Camera2d, black, transparent }
 import ../street
 import ../world { World }
+import ./exposure { Exposure }
 import ./film
 import ./houses
 import ./lamps
+import ./moths
 import ./props
 import ./road
 import ./sky
 import ./wisps
 
 // What's kept on the GPU from frame to frame. It suits one size of canvas.
-pub type Picture { town: Texture }
+pub type Picture {
+  town: Texture,
+  exposure: Exposure,
+  swarm: gpu.Buffer<moths.Sprite>,
+  steam: List<wisps.Weave> = [],
+  steam_ticks: Int = -1,
+}
 
 pub fn Picture.new(canvas: HTMLCanvasElement, world: World) -> Picture {
-  Picture { town: paint_town(max(canvas.width, 1), max(canvas.height, 1), world.view) }
+  (width, height) = (max(canvas.width, 1), max(canvas.height, 1))
+  Picture {
+    town: paint_town(width, height, world.view),
+    exposure: Exposure.new(width, height, world.view),
+    swarm: moths.sprites(world.moths),
+  }
+}
+
+// Call this after each of the world's ticks, so that the tracks have no gaps at any frame rate.
+pub fn Picture.record(edit self, world: World) {
+  @swarm = moths.sprites(world.moths)
+  @exposure.record(@swarm)
 }
 
 pub fn Picture.fits(self, canvas: HTMLCanvasElement) -> Bool {
@@ -51,7 +70,11 @@ fn paint_town(width: graphics.Extent, height: graphics.Extent, view: Camera2d) -
 
 // `lag` is how many seconds the picture is behind the last tick, which keeps motion smooth between
 // ticks.
-pub fn Picture.draw(self, canvas: HTMLCanvasElement, world: World, lag: F32) {
+pub fn Picture.draw(edit self, canvas: HTMLCanvasElement, world: World, lag: F32) {
+  // The steam only has to be sent to the GPU again if it has moved.
+  if replace(edit @steam_ticks, world.ticks) != world.ticks { @steam = wisps.weave(world.plumes) }
+  for edit weave in @steam { weave.lag = lag }
+
   var frame = Frame.new(canvas)
   (view, time) = (world.view, world.time())
   scenery = frame.render_to_texture(frame.width, frame.height, transparent, (edit pass) => {
@@ -66,7 +89,9 @@ pub fn Picture.draw(self, canvas: HTMLCanvasElement, world: World, lag: F32) {
     transparent,
     (edit pass) => {
       pass.camera = view
-      for plume in world.plumes { wisps.draw(edit pass, plume, lag) }
+      pass.fill(pixel => @exposure.light_at(pixel.uv))
+      for weave in @steam { weave.draw(edit pass) }
+      moths.draw_wings(edit pass, @swarm, time - lag, lag)
     },
     sampler: Sampler { repeats: false },
   )

@@ -25,3 +25,9 @@ pub fn cell_random(at: Vec2) -> F32 {
 pub fn billows(at: Vec2) -> F32 {
   noise(at) * 0.57 + noise(at.rotate(vec2(1.7, 1.2))) * 0.29 + noise(at.rotate(vec2(1.9, 4))) * 0.14
 }
+
+// Each six vertices make a square of two triangles, from (-1, -1) to (1, 1). Thousands of squares
+// are quicker to draw this way than as instances.
+pub fn corner(vertex: Int) -> Vec2 {
+  vec2(if vertex % 2 == 0 { -1 } else { 1 }, if vertex % 6 is 2 | 4 | 5 { 1 } else { -1 })
+}
