@@ -1,5 +1,7 @@
 import shading { Vec2, vec2 }
 import test_tabs { BrowserTab, TestColor, css, open_blank_tab, open_tab, wait }
+import ./show { head_start_ticks }
+import ./world { World }
 
 with test_tabs
 
@@ -88,4 +90,56 @@ test "the steam, the moths and their tracks are drawn where they are" {
 test "a browser without WebGPU is told so" {
   tab = open_tab("/")
   expect tab.is_visible("This page needs WebGPU.")
+}
+
+fn point_at(tab: BrowserTab, at: Vec2) {
+  (x, y) = pixel_of(at)
+  tab.point_at(css("canvas"), x, y)
+}
+
+fn drag(tab: BrowserTab, from: Vec2, to: Vec2) {
+  point_at(tab, from)
+  tab.pointer_down()
+  for step in 1..=4 {
+    point_at(tab, from.mix(to, F32(step) / 4))
+    wait(125ms)
+  }
+
+  tab.pointer_up()
+}
+
+// Lets time pass with the drawing off, which is much quicker, and then draws a frame.
+fn skip(tab: BrowserTab, time: Duration) {
+  tab.set_gpu_drawing(false)
+  wait(time)
+  tab.set_gpu_drawing(true)
+  wait(125ms)
+}
+
+fn has_grate_at(tab: BrowserTab, at: Vec2) -> Bool {
+  slots = line_of(at + vec2(-2.7, 0.7), at + vec2(2.7, 0.7))
+  share_of(tab, slots, color => color.b > 220 and color.b > color.r) > 0.25
+}
+
+test "the grate can be dragged, and stays there when the GPU is lost and found" {
+  set_time_limit(2m)
+  tab = open_street()
+  expect not has_grate_at(tab, vec2(30, -8))
+  drag(tab, vec2(-52.8, -15), vec2(30, -8))
+  skip(tab, 1s)
+  expect has_grate_at(tab, vec2(30, -8)) and not has_grate_at(tab, vec2(-52.8, -15))
+
+  tab.lose_gpu(missing_for: 1s)
+  wait(2500ms)
+  expect has_grate_at(tab, vec2(30, -8)) and color_at(tab, vec2(67, -41.5)).r > 220
+}
+
+test "a drag through the sky kicks up dust along its path" {
+  set_time_limit(2m)
+  tab = open_street()
+  path = line_of(vec2(-70, -75), vec2(-40, -75)) + line_of(vec2(-70, -72), vec2(-40, -72))
+  expect share_of(tab, path, color => color.b > 75) < 0.1
+  drag(tab, vec2(-75, -72), vec2(-45, -72))
+  wait(125ms)
+  expect share_of(tab, path, color => color.b > 75) > 0.2
 }

@@ -1,6 +1,7 @@
 // Everything that moves in the street. It's all on the CPU, and draw/picture.stet draws it.
-import shading { Camera2d, vec2 }
+import shading { Camera2d, Vec2, vec2 }
 import ./air { Air }
+import ./dust { Dust }
 import ./moth { Moth }
 import ./plume { Plume }
 import ./scent { Scent }
@@ -10,6 +11,9 @@ import ./wind { Wind }
 
 pub const moth_count = 3000
 
+// A pointer that's this near a source picks it up.
+const grab_distance: F32 = 7
+
 // There's a plume for every scent, since one drifts on after its source has gone.
 pub type World {
   pub readonly view: Camera2d,
@@ -17,6 +21,7 @@ pub type World {
   pub readonly sources: List<Source>,
   pub readonly plumes: List<Plume>,
   pub readonly moths: List<Moth>,
+  pub readonly dust: Dust,
   pub readonly ticks: Int = 0,
   air: Air,
 }
@@ -31,6 +36,7 @@ pub fn World.new(aspect: F32, seed: u32, moths: Size = moth_count) -> World {
     sources: [Source.new(:violet, vec2(view.size.x * -0.33, -15), view)],
     plumes: Scent.all.map(scent => Plume.new(scent)),
     moths: List.filled_by(moths, k => Moth.new(seed *% 65_536 +% u32.wrap(k), view)),
+    dust: Dust(),
     air: Air.new(view),
   }
 
@@ -43,6 +49,23 @@ pub fn World.resize(edit self, aspect: F32) {
   @wind = Wind.new(@view, @wind.lean, u32.wrap(@ticks))
   @air = Air.new(@view)
   for edit source in @sources { source.move_to(source.goal, @view) }
+}
+
+pub fn World.source_near(self, at: Vec2) -> Source? {
+  @sources
+    .filter(near => (near.at - at).length() < grab_distance)
+    .min_by(near => (near.at - at).length())
+}
+
+pub fn World.move_source(edit self, scent: Scent, to: Vec2) {
+  for edit source in @sources {
+    if source.scent == scent { source.move_to(to, @view) }
+  }
+}
+
+pub fn World.stir(edit self, at: Vec2, stroke: Vec2) {
+  @wind.stir(at, stroke)
+  @dust.kick_up(at)
 }
 
 pub fn World.time(self) -> F32 { F32(@ticks) * tick_seconds }
@@ -61,6 +84,7 @@ pub fn World.tick(edit self) {
 fn World.blow(edit self) {
   @ticks += 1
   @wind.tick(@time())
+  @dust.drift(@wind)
   for edit plume in @plumes { plume.drift(@wind) }
   for edit source in @sources {
     source.tick()

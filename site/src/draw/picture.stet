@@ -13,6 +13,7 @@ import ./moths
 import ./props
 import ./road
 import ./sky
+import ./specks
 import ./wisps
 
 // What's kept on the GPU from frame to frame. It suits one size of canvas.
@@ -91,6 +92,7 @@ pub fn Picture.draw(edit self, canvas: HTMLCanvasElement, world: World, lag: F32
       pass.camera = view
       pass.fill(pixel => @exposure.light_at(pixel.uv))
       for weave in @steam { weave.draw(edit pass) }
+      specks.draw(edit pass, world.dust.specks, lag)
       moths.draw_wings(edit pass, @swarm, time - lag, lag)
     },
     sampler: Sampler { repeats: false },

@@ -1,0 +1,37 @@
+import shading { vec2 }
+
+// The window is 200 wide and 100 high, and the grate starts at (-66, -15).
+fn empty_street() -> World { World.new(2, 1, moths: 0) }
+
+fn drag_across(edit world: World, from: Vec2, to: Vec2) {
+  var hand = Hand()
+  hand.press(world, from)
+  for step in 1..=10 {
+    hand.drag(edit world, from.mix(to, F32(step) / 10))
+    hand.stir(edit world)
+  }
+
+  hand.release(edit world)
+  hand.drag(edit world, vec2(0, 0))
+}
+
+test "a drag that begins on the grate carries it, and leaves the wind alone" {
+  var world = empty_street()
+  drag_across(edit world, vec2(0.18, 0.85), vec2(0.68, 0.9))
+  expect (world.sources[0].goal - vec2(34, -10)).length() < 0.01
+  expect world.wind == empty_street().wind
+}
+
+test "any other drag stirs the wind and the dust, even if it crosses the grate" {
+  var world = empty_street()
+  drag_across(edit world, vec2(0.6, 0.85), vec2(0.1, 0.85))
+  expect world.sources == empty_street().sources
+  expect world.wind.lean < empty_street().wind.lean - 0.5
+  expect not world.dust.specks.is_empty()
+}
+
+test "a tap on the road calls the grate" {
+  var world = empty_street()
+  tap(edit world, vec2(0.75, 0.875))
+  expect world.sources[0].goal == vec2(50, -12.5)
+}

@@ -1,0 +1,62 @@
+// A world that's being played: it takes the viewer's orders, and ticks as time passes.
+import browser
+import shading { Vec2 }
+import ./draw/picture { Picture }
+import ./hand { Hand }
+import ./street { tick_seconds, ticks_per_second }
+import ./world { World }
+
+// A hidden tab gets no frames, and a slow one gets few, so a frame only catches up by this much.
+const most_ticks_per_frame = 4.0
+
+// The shutter opens this long before the first frame, so that it already has tracks.
+pub const head_start_ticks = 5 * ticks_per_second
+
+// Places are given as a `uv` in the window.
+pub type Order = press(Vec2) | drag(Vec2) | release | tap(Vec2)
+
+// Only the picture is on the GPU, so the world outlives a GPU that's lost.
+pub type Show { pub readonly world: World, picture: Picture, hand: Hand, ticks_due: F64 = 0.0 }
+
+pub fn Show.new(canvas: HTMLCanvasElement) -> Show {
+  world = World.new(aspect_of(canvas), 1)
+  var show = Show { picture: Picture.new(canvas, world), world, hand: Hand() }
+  for _ in 0..head_start_ticks { show.tick() }
+  show
+}
+
+fn aspect_of(canvas: HTMLCanvasElement) -> F32 { F32(canvas.width) / F32(max(canvas.height, 1)) }
+
+pub fn Show.obey(edit self, order: Order) {
+  match order {
+    :press(uv) => @hand.press(@world, uv)
+    :drag(uv) => @hand.drag(edit @world, uv)
+    :release => @hand.release(edit @world)
+    :tap(uv) => hand.tap(edit @world, uv)
+  }
+}
+
+// Starts a new picture, as on a new GPU.
+pub fn Show.repaint(edit self, canvas: HTMLCanvasElement) { @picture = Picture.new(canvas, @world) }
+
+// Moves on by this many seconds, and draws a frame.
+pub fn Show.play(edit self, canvas: HTMLCanvasElement, seconds: F64) {
+  if not @picture.fits(canvas) {
+    @world.resize(aspect_of(canvas))
+    @repaint(canvas)
+  }
+
+  @ticks_due += min(seconds * F64(ticks_per_second), most_ticks_per_frame)
+  while @ticks_due >= 1.0 {
+    @tick()
+    @ticks_due -= 1.0
+  }
+
+  @picture.draw(canvas, @world, lag: F32(1.0 - @ticks_due) * tick_seconds)
+}
+
+fn Show.tick(edit self) {
+  @hand.stir(edit @world)
+  @world.tick()
+  @picture.record(@world)
+}

@@ -1,0 +1,64 @@
+// The page's state: it finds a GPU, and plays the show on the canvas, frame by frame.
+import browser
+import gpu
+import graphics
+import ./show { Order, Show }
+
+// The GPUs that the browser hands out are numbered, so that a new one can be told from the last.
+type Gpu = unknown | missing | ready(number: Int)
+
+var screen: HTMLCanvasElement? = none
+var gpu_state = Gpu.unknown
+var orders: List<Order> = []
+
+pub live lacks_gpu = @gpu_state == :missing
+
+pub fn use_canvas(canvas: HTMLCanvasElement) { @screen = canvas }
+
+// The show obeys at its next frame.
+pub fn order(order: Order) {
+  if @gpu_state is :ready(_) { @orders.push(order) }
+}
+
+// A browser may take its GPU away, as after a long sleep, and then have none for a while.
+task find_gpu {
+  var found = 0
+  loop {
+    if await gpu.start() {
+      found += 1
+      @gpu_state = :ready(found)
+      await gpu.lost()
+      @gpu_state = :unknown
+    } else {
+      @gpu_state = :missing
+    }
+
+    await sleep(2s)
+  }
+}
+
+task play {
+  run while @screen is some(canvas)
+
+  var last_frame = await next_frame(canvas), last_gpu = copy @gpu_state
+  var show = Show.new(canvas)
+  loop {
+    now = await next_frame(canvas)
+    if replace(edit last_gpu, @gpu_state) != @gpu_state { show.repaint(canvas) }
+    for next in replace(edit @orders, []) { show.obey(next) }
+    show.play(canvas, seconds: (now - replace(edit last_frame, now)) / 1000.0)
+  }
+}
+
+// Waits for a frame that has a GPU, and returns its time in milliseconds.
+fn next_frame(canvas: HTMLCanvasElement) -> F64 {
+  loop {
+    now = await Window.next_frame()
+    if @gpu_state is :ready(_) {
+      graphics.resize_to_display(canvas, most_pixels: 2_600_000)
+      return now
+    }
+
+    await sleep(50ms)
+  }
+}
