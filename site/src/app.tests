@@ -143,3 +143,25 @@ test "a drag through the sky kicks up dust along its path" {
   wait(125ms)
   expect share_of(tab, path, color => color.b > 75) > 0.2
 }
+
+fn tap(tab: BrowserTab, at: Vec2) {
+  point_at(tab, at)
+  tab.pointer_down()
+  tab.pointer_up()
+}
+
+fn is_green(color: TestColor) -> Bool { color.g > 70 and color.g > color.r + 20 }
+
+test "taps in the air hang baskets of flowers, whose scents blow downwind" {
+  set_time_limit(2m)
+  tab = open_street()
+  (flowers, downwind) = (line_of(vec2(-3, 0), vec2(3, 0)), line_of(vec2(9, -14), vec2(13, -2)))
+  (left, right) = (vec2(-65, -68), vec2(45, -32))
+  tap(tab, left)
+  tap(tab, right)
+  skip(tab, 3s)
+  expect share_of(tab, flowers.map(at => left + at), is_golden) > 0.3
+  expect share_of(tab, flowers.map(at => right + at), is_green) > 0.3
+  expect share_of(tab, downwind.map(at => left + at), color => color.r > color.b + 20) > 0.15
+  expect share_of(tab, downwind.map(at => right + at), is_green) > 0.15
+}

@@ -39,11 +39,18 @@ pub fn Hand.release(edit self, edit world: World) {
   @grip = :empty
 }
 
-// A tap on the road calls the grate there.
+// A tap on the road calls the grate there. One in the air hangs a rival there, or calls the nearest
+// if they're all up already.
 pub fn tap(edit world: World, uv: Vec2) {
   at = street.place_at(world.view, uv)
   if world.source_near(at) is not none { return }
-  if at.y > street.doorstep_y { world.move_source(:violet, at) }
+  if at.y > street.doorstep_y {
+    world.move_source(:violet, at)
+  } else if Scent.all.first_where(scent => not world.has(scent)) is some(missing) {
+    world.add_source(missing, at)
+  } else if world.rivals().min_by(rival => (rival.at - at).length()) is some(nearest) {
+    world.move_source(nearest.scent, at)
+  }
 }
 
 // Call this once a tick, so that a stroke's length says how fast the pointer moved.

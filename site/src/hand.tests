@@ -35,3 +35,10 @@ test "a tap on the road calls the grate" {
   tap(edit world, vec2(0.75, 0.875))
   expect world.sources[0].goal == vec2(50, -12.5)
 }
+
+test "taps in the air hang each rival in turn, and then call the nearest" {
+  var world = empty_street()
+  for uv in [vec2(0.25, 0.5), vec2(0.75, 0.25), vec2(0.875, 0.5)] { tap(edit world, uv) }
+  expect world.rivals().map(rival => (rival.scent, rival.goal))
+    == [(Scent.honeysuckle, vec2(-50, -50)), (Scent.jasmine, vec2(75, -50))]
+}

@@ -77,7 +77,7 @@ pub fn Wind.set_lean(edit self, lean: F32) { @lean = clamp(lean, -most_lean, mos
 // pulls the whole breeze a little its way.
 pub fn Wind.stir(edit self, at: Vec2, stroke: Vec2) {
   aside = stroke.normalize_or_zero().perpendicular() * 5
-  spin = min(stroke.length() * 1.3, 13)
+  spin = min(stroke.length() * 1.6, 14)
   @stirred.push(Eddy { at: at + aside, radius: 13, spin, age: 0.3, life: 3 })
   @stirred.push(Eddy { at: at - aside, radius: 13, spin: -spin, age: 0.3, life: 3 })
   @stirred.remove_range(0, max(@stirred.size - most_stirred_eddies, 0))

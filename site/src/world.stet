@@ -63,9 +63,29 @@ pub fn World.move_source(edit self, scent: Scent, to: Vec2) {
   }
 }
 
+pub fn World.rivals(self) -> List<Source> { @sources.filter(source => source.scent != :violet) }
+
+pub fn World.has(self, scent: Scent) -> Bool { @sources.any(source => source.scent == scent) }
+
+// Each scent has one source at most.
+pub fn World.add_source(edit self, scent: Scent, near: Vec2) {
+  if not @has(scent) { @sources.push(Source.new(scent, near, @view)) }
+}
+
+// Takes a rival's basket down, or hangs it toward the upwind side of the window. The grate stays.
+pub fn World.toggle_rival(edit self, scent: Scent) {
+  if scent == :violet { return }
+  if @has(scent) {
+    @sources.retain(source => source.scent != scent)
+  } else {
+    spot = if scent == :honeysuckle { vec2(-0.4, -0.56) } else { vec2(0.05, -0.33) }
+    @add_source(scent, spot * @view.size * vec2(if @wind.lean < 0 { -1 } else { 1 }, 1))
+  }
+}
+
 pub fn World.stir(edit self, at: Vec2, stroke: Vec2) {
   @wind.stir(at, stroke)
-  @dust.kick_up(at)
+  @dust.kick_up(at, stroke)
 }
 
 pub fn World.time(self) -> F32 { F32(@ticks) * tick_seconds }

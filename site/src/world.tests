@@ -65,3 +65,24 @@ test "the zigzags narrow toward the grate" {
   var near = World.new(1.6, 1, moths: 300), far = World.new(1.6, 1, moths: 300)
   expect first_sweep_width(edit near, 0, 20) < first_sweep_width(edit far, 50, 200) * 0.85
 }
+
+test "a rival makes no difference to a moth until it has smelled it" {
+  rival = each(Scent.honeysuckle, Scent.jasmine)
+  var one = World.new(1.6, 1, moths: 300), other = World.new(1.6, 1, moths: 300)
+  other.toggle_rival(rival)
+  expect 50 < count_untouched(edit one, edit other, rival) < 280
+}
+
+test "a rival feeds moths while it hangs, and is forgotten once it's taken down" {
+  var world = World.new(1.6, 1, moths: 500)
+  world.toggle_rival(:honeysuckle)
+  run_for(edit world, 15)
+  suitors = world.moths.filter(moth => moth.mind.search.trail == :honeysuckle)
+  expect suitors.size > 20 and suitors.any(moth => moth.mind.activity == :drinking)
+
+  world.toggle_rival(:honeysuckle)
+  world.toggle_rival(:violet)
+  run_for(edit world, 30)
+  expect world.sources.map(source => source.scent) == [Scent.violet]
+  expect world.moths.all(moth => moth.mind.search.trail != :honeysuckle)
+}

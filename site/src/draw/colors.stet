@@ -4,8 +4,8 @@ import ../scent { Scent }
 
 pub table of_steam(scent: Scent) -> Rgb {
   :violet      => rgb(0.36, 0.1, 1)
-  :honeysuckle => rgb(1, 0.36, 0.05)
-  :jasmine     => rgb(0.06, 0.7, 0.5)
+  :honeysuckle => rgb(1, 0.19, 0.08)
+  :jasmine     => rgb(0.03, 0.48, 0.42)
 }
 
 // A moth's track is warm where it surges, and cools to the scent's own shade where it sweeps.
@@ -17,7 +17,7 @@ pub table of_surge(scent: Scent) -> Rgb {
 
 pub table of_sweep(scent: Scent) -> Rgb {
   :violet      => rgb(0.7, 0.3, 1.05)
-  :honeysuckle => rgb(1, 0.3, 0.06)
+  :honeysuckle => rgb(1.2, 0.33, 0.16)
   :jasmine     => rgb(0.06, 0.65, 0.6)
 }
 
