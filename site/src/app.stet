@@ -2,12 +2,20 @@
 import browser
 import shading { Vec2, vec2 }
 import extra/gestures
+import ./readouts
 import ./stage
+import ./toolbar { Toolbar }
 
 view Page() {
-  <main>
+  <main class="dark">
     <Street/>
-    if stage.lacks_gpu { <p>"This page needs WebGPU."</p> }
+    <readouts.Title/>
+    if stage.lacks_gpu {
+      <p class="notice">"This page needs WebGPU."</p>
+    } else if stage.latest_census is some(census) {
+      <readouts.Tally census={census}/>
+      <Toolbar census={census}/>
+    }
   </main>
 }
 

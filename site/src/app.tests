@@ -165,3 +165,50 @@ test "taps in the air hang baskets of flowers, whose scents blow downwind" {
   expect share_of(tab, downwind.map(at => left + at), color => color.r > color.b + 20) > 0.15
   expect share_of(tab, downwind.map(at => right + at), is_green) > 0.15
 }
+
+test "the page shows the swarm's own figures, and holds them still while it's paused" {
+  set_time_limit(2m)
+  tab = open_street()
+  tab.set_gpu_drawing(false)
+  tab.click("Pause")
+  wait(1s)
+  var twin = World.new(1.6, 1)
+  for _ in 0..head_start_ticks + 7 { twin.tick() }
+  tanks = twin.moths.map(moth => moth.mind.tank)
+  (carried, burned) = (tanks.sum(tank => tank.carried), tanks.sum(tank => tank.burned))
+  expect tab.texts(css(".tally dt")) == ["After violet", "Fuel drunk", "= carried", "+ burned"]
+  figures = tab.texts(css(".tally dd"))
+  expect figures == [
+    "{twin.moths.count(moth => moth.mind.search.trail is not none)} moths",
+    (carried + burned).with_commas(),
+    carried.with_commas(),
+    burned.with_commas(),
+  ]
+
+  tab.click("Play")
+  wait(1s)
+  expect tab.texts(css(".tally dd")) != figures
+}
+
+test "the toolbar hangs a rival and takes it down, turns the breeze and clears the exposure" {
+  set_time_limit(2m)
+  tab = open_street()
+  tab.set_gpu_drawing(false)
+  tab.click("Jasmine")
+  wait(125ms)
+  expect tab.texts(css(".following dt")) == ["After violet", "After jasmine"]
+  expect tab.texts(css("[aria-pressed=true]")) == ["Jasmine"]
+  tab.click("Jasmine")
+  tab.type("Breeze", "-60")
+  skip(tab, 7s)
+  expect tab.texts(css(".following dt")) == ["After violet"] and tab.value("Breeze") == "-60"
+  expect share_of(tab, line_of(vec2(-70, -45), vec2(-70, -15)), is_violet) > 0.1
+
+  // The steam has blown away from here, so all that's left is the old tracks.
+  old_plume = line_of(vec2(-28, -45), vec2(-28, -20)) + line_of(vec2(-22, -45), vec2(-22, -20))
+  before = old_plume.sum(at => color_at(tab, at).b)
+  tab.click("Pause")
+  tab.click("Start a new exposure")
+  wait(125ms)
+  expect old_plume.sum(at => color_at(tab, at).b) < before - 200
+}

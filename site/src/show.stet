@@ -3,6 +3,7 @@ import browser
 import shading { Vec2 }
 import ./draw/picture { Picture }
 import ./hand { Hand }
+import ./scent { Scent }
 import ./street { tick_seconds, ticks_per_second }
 import ./world { World }
 
@@ -13,7 +14,14 @@ const most_ticks_per_frame = 4.0
 pub const head_start_ticks = 5 * ticks_per_second
 
 // Places are given as a `uv` in the window.
-pub type Order = press(Vec2) | drag(Vec2) | release | tap(Vec2)
+pub type Order =
+  | press(Vec2)
+  | drag(Vec2)
+  | release
+  | tap(Vec2)
+  | toggle_rival(Scent)
+  | lean(degrees: Int)
+  | new_exposure
 
 // Only the picture is on the GPU, so the world outlives a GPU that's lost.
 pub type Show { pub readonly world: World, picture: Picture, hand: Hand, ticks_due: F64 = 0.0 }
@@ -33,6 +41,9 @@ pub fn Show.obey(edit self, order: Order) {
     :drag(uv) => @hand.drag(edit @world, uv)
     :release => @hand.release(edit @world)
     :tap(uv) => hand.tap(edit @world, uv)
+    :toggle_rival(scent) => @world.toggle_rival(scent)
+    :lean(degrees) => @world.lean_breeze(F32(degrees).to_radians())
+    :new_exposure => @picture.clear_exposure()
   }
 }
 

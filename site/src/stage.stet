@@ -2,18 +2,26 @@
 import browser
 import gpu
 import graphics
+import ./census { Census }
 import ./show { Order, Show }
 
 // The GPUs that the browser hands out are numbered, so that a new one can be told from the last.
 type Gpu = unknown | missing | ready(number: Int)
 
+// Figures that changed on every frame couldn't be read.
+const census_milliseconds = 240.0
+
 var screen: HTMLCanvasElement? = none
 var gpu_state = Gpu.unknown
 var orders: List<Order> = []
 
+pub var is_paused = false
+pub var latest_census: Census? = none
 pub live lacks_gpu = @gpu_state == :missing
 
 pub fn use_canvas(canvas: HTMLCanvasElement) { @screen = canvas }
+
+pub fn toggle_pause() { @is_paused = not @is_paused }
 
 // The show obeys at its next frame.
 pub fn order(order: Order) {
@@ -41,12 +49,19 @@ task play {
   run while @screen is some(canvas)
 
   var last_frame = await next_frame(canvas), last_gpu = copy @gpu_state
-  var show = Show.new(canvas)
+  var show = Show.new(canvas), census_due = 0.0
   loop {
     now = await next_frame(canvas)
     if replace(edit last_gpu, @gpu_state) != @gpu_state { show.repaint(canvas) }
-    for next in replace(edit @orders, []) { show.obey(next) }
-    show.play(canvas, seconds: (now - replace(edit last_frame, now)) / 1000.0)
+    given = replace(edit @orders, [])
+    for next in given { show.obey(next) }
+
+    seconds = (now - replace(edit last_frame, now)) / 1000.0
+    show.play(canvas, if @is_paused { 0.0 } else { seconds })
+    if now >= census_due or not given.is_empty() {
+      @latest_census = census.take_of(show.world)
+      census_due = now + census_milliseconds
+    }
   }
 }
 

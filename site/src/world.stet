@@ -83,6 +83,8 @@ pub fn World.toggle_rival(edit self, scent: Scent) {
   }
 }
 
+pub fn World.lean_breeze(edit self, lean: F32) { @wind.set_lean(lean) }
+
 pub fn World.stir(edit self, at: Vec2, stroke: Vec2) {
   @wind.stir(at, stroke)
   @dust.kick_up(at, stroke)

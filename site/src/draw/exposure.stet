@@ -27,6 +27,10 @@ pub fn Exposure.new(width: Extent, height: Extent, view: Camera2d) -> Exposure {
   }
 }
 
+pub fn Exposure.clear(edit self) {
+  @plate.redraw(transparent, (edit _) => {})
+}
+
 pub fn Exposure.record(edit self, swarm: gpu.Buffer<Sprite>) {
   @ticks += 1
   kept = exp(-F32(ticks_per_fade) * tick_seconds / memory_seconds)

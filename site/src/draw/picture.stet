@@ -40,6 +40,8 @@ pub fn Picture.record(edit self, world: World) {
   @exposure.record(@swarm)
 }
 
+pub fn Picture.clear_exposure(edit self) { @exposure.clear() }
+
 pub fn Picture.fits(self, canvas: HTMLCanvasElement) -> Bool {
   @town.width == max(canvas.width, 1) and @town.height == max(canvas.height, 1)
 }
