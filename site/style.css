@@ -18,7 +18,7 @@ canvas { position: fixed; inset: 0; width: 100%; height: 100%; touch-action: non
 .scent-jasmine { --scent: #7fe3d0; }
 
 /* The pointer goes through the words to the street. */
-main > header, .tally, .notice {
+main > header, aside, .notice {
   position: fixed;
   pointer-events: none;
   user-select: none;
@@ -30,11 +30,19 @@ h1 { margin: 0; font-size: 1.9rem; font-style: italic; font-weight: 400; color: 
 header p { margin: 0.3rem 0 0; font-size: 0.85rem; color: var(--faint-ink); }
 .notice { inset: 45% 0 auto; text-align: center; }
 
-.tally { right: var(--edge); bottom: var(--edge); width: 10.5rem; font-size: 0.78rem; }
-.tally dl { display: block; margin: 0.5rem 0 0; }
-.tally div { display: flex; justify-content: space-between; gap: 0.5rem; white-space: nowrap; }
-.tally dt, .tally dd { margin: 0; font: inherit; color: var(--scent, var(--faint-ink)); }
-.tally dd { font-variant-numeric: tabular-nums; }
+aside { bottom: 1rem; width: 12rem; padding: 0.6rem 0.8rem; border-radius: 0.7rem; font-size: 0.78rem; background: var(--glass); }
+aside dl { display: block; margin: 0; }
+aside dl + dl { margin-top: 0.4rem; }
+aside div { display: flex; justify-content: space-between; gap: 0.5rem; white-space: nowrap; }
+aside dt, aside dd { margin: 0; font: inherit; color: var(--scent, var(--faint-ink)); }
+aside dd { font-variant-numeric: tabular-nums; }
+
+.tally { right: 1rem; }
+.moth { left: var(--edge); top: 8.5rem; bottom: auto; }
+.moth h2 { margin: 0; font-size: 1rem; font-style: italic; font-weight: 400; }
+.moth p { margin: 0; }
+.moth svg { display: block; width: 100%; margin: 0.4rem 0; border-radius: 2px; background: rgb(255 255 255 / 0.07); }
+.moth rect { fill: var(--scent); }
 
 .toolbar {
   position: fixed;
@@ -58,15 +66,16 @@ header p { margin: 0.3rem 0 0; font-size: 0.85rem; color: var(--faint-ink); }
 
 /* The figures move up out of the toolbar's way. */
 @media (max-width: 1040px) {
-  .tally { top: var(--edge); bottom: auto; }
+  .tally { top: 1rem; bottom: auto; }
 }
 
 @media (max-width: 640px) {
   :root { --edge: 0.9rem; }
   main > header { max-width: calc(100vw - 13.5rem); }
   h1 { font-size: 1.4rem; }
-  header p, .tally { font-size: 0.72rem; }
-  .tally dl:first-child { margin: 0; }
+  header p, aside { font-size: 0.72rem; }
+  .tally { width: 10.5rem; padding: 0; background: none; }
+  .moth { top: 7.5rem; }
   .toolbar { bottom: 0.5rem; gap: 0; }
   .toolbar .rival { padding-inline: 0.6rem; }
   .rival span { position: absolute; width: 1px; height: 1px; overflow: hidden; clip-path: inset(50%); }

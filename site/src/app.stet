@@ -14,6 +14,7 @@ view Page() {
       <p class="notice">"This page needs WebGPU."</p>
     } else if stage.latest_census is some(census) {
       <readouts.Tally census={census}/>
+      if stage.latest_portrait is some(moth) { <readouts.MothCard moth={moth}/> }
       <Toolbar census={census}/>
     }
   </main>

@@ -1,6 +1,7 @@
 import shading { Vec2, vec2 }
 import test_tabs { BrowserTab, TestColor, css, open_blank_tab, open_tab, wait }
 import ./show { head_start_ticks }
+import ./spotlight { Spotlight }
 import ./world { World }
 
 with test_tabs
@@ -211,4 +212,32 @@ test "the toolbar hangs a rival and takes it down, turns the breeze and clears t
   tab.click("Start a new exposure")
   wait(125ms)
   expect old_plume.sum(at => color_at(tab, at).b) < before - 200
+}
+
+test "a moth that's followed has a white thread, and a card that tells of it" {
+  set_time_limit(2m)
+  tab = open_street()
+  var twin = World.new(1.6, 1)
+  for _ in 0..head_start_ticks + 7 { twin.tick() }
+  var spotlight = Spotlight.new(twin)
+  tab.click("Follow a moth")
+  skip(tab, 1875ms)
+  for _ in 0..60 {
+    twin.tick()
+    spotlight.tick(twin)
+  }
+
+  track = spotlight.track.map(mark => mark.at)
+  expect share_of(tab, some_of(track), color => color.r > 150 and color.g > 150) > 0.9
+
+  mind = twin.moths[spotlight.number].mind
+  gap = F64(mind.search.usual_gap) / 30.0
+  expect tab.texts(css(".moth h2")) == ["Moth {(spotlight.number + 1).with_commas()}"]
+  expect tab.texts(css(".moth dd"))
+    == ["{gap.to_fixed(2)} s", "{mind.tank.carried.with_commas()} of 3,000"]
+  expect tab.count(css(".moth rect")) > 0
+
+  tab.click("Follow a moth")
+  wait(125ms)
+  expect tab.count(css(".moth")) == 0
 }

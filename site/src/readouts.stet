@@ -1,5 +1,7 @@
 // The words and figures that lie over the street.
 import ./census { Census }
+import ./fuel
+import ./portrait { Portrait, strip_ticks }
 
 pub view Title() {
   <header>
@@ -22,6 +24,24 @@ pub view Tally(census: Census) {
       <div><dt>"Fuel drunk"</dt><dd>{census.ledger.drunk.with_commas()}</dd></div>
       <div><dt>"= carried"</dt><dd>{census.ledger.carried.with_commas()}</dd></div>
       <div><dt>"+ burned"</dt><dd>{census.ledger.burned.with_commas()}</dd></div>
+    </dl>
+  </aside>
+}
+
+pub view MothCard(moth: Portrait) {
+  <aside class="moth" aria-label="The moth in the spotlight">
+    <h2>"Moth {moth.number.with_commas()}"</h2>
+    <p>{moth.doing}</p>
+    <svg viewBox="0 0 {strip_ticks} 12" role="img" aria-label="Its whiffs in the last six seconds">
+      for i, whiff in moth.whiffs key i {
+        <rect class="scent-{whiff.scent.name}" x={whiff.start} width={whiff.ticks} height="12"/>
+      }
+    </svg>
+    <dl>
+      <div><dt>"Expects gaps of"</dt><dd>{moth.usual_gap}</dd></div>
+      <div>
+        <dt>"Fuel"</dt><dd>"{moth.fuel.with_commas()} of {fuel.capacity.with_commas()}"</dd>
+      </div>
     </dl>
   </aside>
 }

@@ -37,6 +37,11 @@ pub fn Search.new(usual_gap: Gap, side: Side) -> Search {
 
 pub fn Search.is_surging(self) -> Bool { @trail is not none and @sweeps == 0 }
 
+// What the moth smelled in the last tick.
+pub fn Search.whiff(self) -> Scent? {
+  if @silence == 0 { @trail } else { none }
+}
+
 // The width of the sweep that's under way, or 0 if there's none. A moth that's used to long gaps
 // sweeps wide, and one that's used to short gaps sweeps tight.
 pub fn Search.width(self) -> Int {

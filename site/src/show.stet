@@ -4,6 +4,7 @@ import shading { Vec2 }
 import ./draw/picture { Picture }
 import ./hand { Hand }
 import ./scent { Scent }
+import ./spotlight { Spotlight }
 import ./street { tick_seconds, ticks_per_second }
 import ./world { World }
 
@@ -21,10 +22,17 @@ pub type Order =
   | tap(Vec2)
   | toggle_rival(Scent)
   | lean(degrees: Int)
+  | toggle_spotlight
   | new_exposure
 
 // Only the picture is on the GPU, so the world outlives a GPU that's lost.
-pub type Show { pub readonly world: World, picture: Picture, hand: Hand, ticks_due: F64 = 0.0 }
+pub type Show {
+  pub readonly world: World,
+  pub readonly spotlight: Spotlight? = none,
+  picture: Picture,
+  hand: Hand,
+  ticks_due: F64 = 0.0,
+}
 
 pub fn Show.new(canvas: HTMLCanvasElement) -> Show {
   world = World.new(aspect_of(canvas), 1)
@@ -43,6 +51,7 @@ pub fn Show.obey(edit self, order: Order) {
     :tap(uv) => hand.tap(edit @world, uv)
     :toggle_rival(scent) => @world.toggle_rival(scent)
     :lean(degrees) => @world.lean_breeze(F32(degrees).to_radians())
+    :toggle_spotlight => @spotlight = if @spotlight is none { Spotlight.new(@world) } else { none }
     :new_exposure => @picture.clear_exposure()
   }
 }
@@ -63,11 +72,12 @@ pub fn Show.play(edit self, canvas: HTMLCanvasElement, seconds: F64) {
     @ticks_due -= 1.0
   }
 
-  @picture.draw(canvas, @world, lag: F32(1.0 - @ticks_due) * tick_seconds)
+  @picture.draw(canvas, @world, @spotlight, lag: F32(1.0 - @ticks_due) * tick_seconds)
 }
 
 fn Show.tick(edit self) {
   @hand.stir(edit @world)
   @world.tick()
+  if edit @spotlight is some(spotlight) { spotlight.tick(@world) }
   @picture.record(@world)
 }

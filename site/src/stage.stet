@@ -3,6 +3,7 @@ import browser
 import gpu
 import graphics
 import ./census { Census }
+import ./portrait { Portrait }
 import ./show { Order, Show }
 
 // The GPUs that the browser hands out are numbered, so that a new one can be told from the last.
@@ -17,6 +18,7 @@ var orders: List<Order> = []
 
 pub var is_paused = false
 pub var latest_census: Census? = none
+pub var latest_portrait: Portrait? = none
 pub live lacks_gpu = @gpu_state == :missing
 
 pub fn use_canvas(canvas: HTMLCanvasElement) { @screen = canvas }
@@ -58,6 +60,7 @@ task play {
 
     seconds = (now - replace(edit last_frame, now)) / 1000.0
     show.play(canvas, if @is_paused { 0.0 } else { seconds })
+    @latest_portrait = show.spotlight.map(spotlight => portrait.of(spotlight, show.world))
     if now >= census_due or not given.is_empty() {
       @latest_census = census.take_of(show.world)
       census_due = now + census_milliseconds

@@ -30,6 +30,12 @@ pub view Toolbar(census: Census) {
         on.input={stage.order(:lean(value))}
       />
     </label>
+    <Tool
+      label="Follow a moth"
+      icon={icons.crosshair}
+      aria-pressed={stage.latest_portrait is not none}
+      on.click={stage.order(:toggle_spotlight)}
+    />
     <Tool label="Start a new exposure" icon={icons.aperture} on.click={stage.order(:new_exposure)}/>
     <Tool
       label={if stage.is_paused { "Play" } else { "Pause" }}

@@ -25,8 +25,10 @@ pub fn glow_of(edit frame: Frame, lights: Texture, view: Camera2d) -> Texture {
 }
 
 // The glow hangs in the air, and also lights the walls and stones behind it.
-pub fn print(scenery: Rgb, lights: Rgb, glow: Rgb, pixel: Fragment) -> Rgb {
-  light = scenery + lights + glow * (scenery.min(gray(0.02)) * 14 + 0.18)
+pub fn print(pixel: Fragment, scenery: Texture, lights: Texture, glow: Texture) -> Rgb {
+  behind = scenery.sample(pixel.uv).rgb()
+  haze = glow.sample(pixel.uv).rgb() * (behind.min(gray(0.02)) * 14 + 0.18)
+  light = behind + haze + lights.sample(pixel.uv).rgb()
   vignette = 1.1 - (pixel.uv - vec2(0.5, 0.5)).length_squared() * 0.9
 
   // Bright colors bleach toward white, and a little grain keeps the dark sky from showing bands.

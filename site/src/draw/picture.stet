@@ -2,7 +2,8 @@
 import browser
 import gpu
 import graphics { Frame, RenderPass, Sampler, Texture }
-import shading { Camera2d, black, transparent }
+import shading { Camera2d, black, gray, transparent }
+import ../spotlight { Spotlight }
 import ../street
 import ../world { World }
 import ./exposure { Exposure }
@@ -14,7 +15,10 @@ import ./props
 import ./road
 import ./sky
 import ./specks
+import ./thread
 import ./wisps
+
+const with_mipmaps = Sampler { repeats: false }
 
 // What's kept on the GPU from frame to frame. It suits one size of canvas.
 pub type Picture {
@@ -52,7 +56,7 @@ fn paint_town(width: graphics.Extent, height: graphics.Extent, view: Camera2d) -
     width,
     height,
     transparent,
-    sampler: Sampler { repeats: false },
+    sampler: with_mipmaps,
     draw: (edit pass) => {
       pass.camera = view
       pass.fill_with_alpha(:alpha, pixel => {
@@ -73,45 +77,41 @@ fn paint_town(width: graphics.Extent, height: graphics.Extent, view: Camera2d) -
 
 // `lag` is how many seconds the picture is behind the last tick, which keeps motion smooth between
 // ticks.
-pub fn Picture.draw(edit self, canvas: HTMLCanvasElement, world: World, lag: F32) {
+pub fn Picture.draw(
+  edit self,
+  canvas: HTMLCanvasElement,
+  world: World,
+  spotlight: Spotlight?,
+  lag: F32,
+) {
   // The steam only has to be sent to the GPU again if it has moved.
   if replace(edit @steam_ticks, world.ticks) != world.ticks { @steam = wisps.weave(world.plumes) }
   for edit weave in @steam { weave.lag = lag }
 
   var frame = Frame.new(canvas)
-  (view, time) = (world.view, world.time())
-  scenery = frame.render_to_texture(frame.width, frame.height, transparent, (edit pass) => {
-    pass.camera = view
-    @draw_street(edit pass, view, time)
-    props.draw(edit pass, world.sources, time)
-  })
-
+  scenery = frame.render_to_texture(
+    frame.width,
+    frame.height,
+    transparent,
+    (edit pass) => @draw_scenery(edit pass, world, lag),
+  )
   lights = frame.render_to_texture(
     frame.width,
     frame.height,
     transparent,
-    (edit pass) => {
-      pass.camera = view
-      pass.fill(pixel => @exposure.light_at(pixel.uv))
-      for weave in @steam { weave.draw(edit pass) }
-      specks.draw(edit pass, world.dust.specks, lag)
-      moths.draw_wings(edit pass, @swarm, time - lag, lag)
-    },
-    sampler: Sampler { repeats: false },
+    (edit pass) => @draw_lights(edit pass, world, spotlight, lag),
+    sampler: with_mipmaps,
   )
-
-  glow = film.glow_of(edit frame, lights, view)
-  frame.render_to_screen(black, (edit pass) => pass.fill(pixel => {
-    film.print(
-      scenery.sample(pixel.uv).rgb(),
-      lights.sample(pixel.uv).rgb(),
-      glow.sample(pixel.uv).rgb(),
-      pixel,
-    )
-  }))
+  glow = film.glow_of(edit frame, lights, world.view)
+  frame.render_to_screen(
+    black,
+    (edit pass) => pass.fill(pixel => film.print(pixel, scenery, lights, glow)),
+  )
 }
 
-fn Picture.draw_street(self, edit pass: RenderPass, view: Camera2d, time: F32) {
+fn Picture.draw_scenery(self, edit pass: RenderPass, world: World, lag: F32) {
+  (view, time) = (world.view, world.time() - lag)
+  pass.camera = view
   pass.fill(pixel => {
     (at, town) = (pixel.position_2d(), @town.sample(pixel.uv))
     if town.a == 1 { return town.rgb() }
@@ -123,4 +123,17 @@ fn Picture.draw_street(self, edit pass: RenderPass, view: Camera2d, time: F32) {
 
     behind * (1 - town.a) + town.rgb()
   })
+
+  props.draw(edit pass, world.sources, time)
+}
+
+// The swarm is dimmed while one moth is in the spotlight.
+fn Picture.draw_lights(self, edit pass: RenderPass, world: World, spotlight: Spotlight?, lag: F32) {
+  pass.camera = world.view
+  pass.fill(pixel => @exposure.light_at(pixel.uv))
+  moths.draw_wings(edit pass, @swarm, world.time() - lag, lag)
+  if spotlight is not none { pass.fill_with_alpha(:multiply, _ => gray(0.3).opaque()) }
+  for weave in @steam { weave.draw(edit pass) }
+  specks.draw(edit pass, world.dust.specks, lag)
+  if spotlight is some(lit) { thread.draw(edit pass, lit.track, lag) }
 }

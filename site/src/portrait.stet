@@ -1,0 +1,56 @@
+// What the page says about the moth in the spotlight.
+import ./mind { Mind }
+import ./scent { Scent }
+import ./spotlight { Mark, Spotlight }
+import ./street { ticks_per_second }
+import ./world { World }
+
+// The strip of whiffs goes back this many ticks.
+pub const strip_ticks = 6 * ticks_per_second
+
+// A run of ticks that all had the same scent. The strip ends at the present, at `strip_ticks`.
+pub data Whiff { scent: Scent, start: Int, ticks: Int }
+
+// `number` counts from 1.
+pub data Portrait { number: Int, doing: Text, usual_gap: Text, fuel: Int, whiffs: List<Whiff> }
+
+pub fn of(spotlight: Spotlight, world: World) -> Portrait {
+  mind = world.moths[spotlight.number].mind
+  Portrait {
+    number: spotlight.number + 1,
+    doing: describe(mind),
+    usual_gap: as_seconds(mind.search.usual_gap),
+    fuel: mind.tank.carried,
+    whiffs: whiffs_in(spotlight.track),
+  }
+}
+
+fn as_seconds(ticks: Int) -> Text { "{(F64(ticks) / F64(ticks_per_second)).to_fixed(2)} s" }
+
+fn describe(mind: Mind) -> Text {
+  search = mind.search
+  match mind.activity {
+    :searching if search.trail is none => "Roaming, with no scent"
+    :searching if search.is_surging() => "Surging upwind"
+    :searching => "Sweep {search.sweeps}, for {as_seconds(search.width())}"
+    :drinking => "Drinking"
+    :sated => "Full, and drifting away"
+    :spent => "Out of fuel, and falling"
+    :sipping => "Sipping dew"
+  }
+}
+
+fn whiffs_in(track: [Mark]) -> List<Whiff> {
+  recent = track[max(track.size - strip_ticks, 0)..]
+  var whiffs = List<Whiff>()
+  for k, mark in recent {
+    scent = mark.whiff else continue
+    if k > 0 and recent[k - 1].whiff == scent {
+      whiffs[whiffs.size - 1].ticks += 1
+    } else {
+      whiffs.push(Whiff { scent, start: strip_ticks - recent.size + k, ticks: 1 })
+    }
+  }
+
+  whiffs
+}

@@ -1,0 +1,50 @@
+// Follows one moth through its hunt, and then picks another.
+import shading { Vec2 }
+import ./moth { Moth }
+import ./scent { Scent }
+import ./street { ticks_per_second }
+import ./world { World }
+
+pub const longest_track = 24 * ticks_per_second
+
+// The spotlight moves on once its moth has had no trail for this many ticks.
+const patience = 3 * ticks_per_second
+
+// Where the moth was at one tick, and what it smelled there.
+pub data Mark { at: Vec2, whiff: Scent? }
+
+// `number` is the moth's place in the swarm.
+pub type Spotlight {
+  pub readonly number: Size,
+  pub readonly track: List<Mark> = [],
+  idle_ticks: Int = 0,
+}
+
+// Picks the moth with the longest hunt ahead of it: of those in sight that are surging, the one
+// that's furthest downwind. The world has to have a moth.
+pub fn Spotlight.new(world: World) -> Spotlight {
+  number = List.filled_by(world.moths.size, k => k).max_by(k => {
+    moth = world.moths[k]
+    is_in_sight = (street.uv_of(world.view, moth.at) - 0.5).max_abs_component() < 0.4
+    is_hunting = moth.mind.activity == :searching and moth.mind.search.is_surging()
+    (is_in_sight and is_hunting, moth.at.dot(world.wind.breeze))
+  }) else panic("there are no moths")
+
+  var spotlight = Spotlight { number }
+  spotlight.follow(world.moths[number])
+  spotlight
+}
+
+pub fn Spotlight.tick(edit self, world: World) {
+  @follow(world.moths[@number])
+  if @idle_ticks > patience { self = Spotlight.new(world) }
+}
+
+fn Spotlight.follow(edit self, moth: Moth) {
+  // A moth that has come back by the opposite edge didn't fly across the window to get there.
+  if @track.last() is some(last) and (last.at - moth.at).length() > 10 { @track.clear() }
+
+  @track.push(Mark { at: moth.at, whiff: moth.mind.search.whiff() })
+  @track.remove_range(0, max(@track.size - longest_track, 0))
+  @idle_ticks = if moth.mind.search.trail is none { @idle_ticks + 1 } else { 0 }
+}
