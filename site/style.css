@@ -64,8 +64,11 @@ aside dd { font-variant-numeric: tabular-nums; }
 .breeze { display: flex; align-items: center; gap: 0.4rem; margin: 0; padding: 0 0.6rem; }
 .breeze input { width: 6rem; }
 
+dialog { font-size: 0.9rem; }
+dialog h2 { font-style: italic; font-weight: 400; }
+
 /* The figures move up out of the toolbar's way. */
-@media (max-width: 1040px) {
+@media (max-width: 1000px) {
   .tally { top: 1rem; bottom: auto; }
 }
 

@@ -2,12 +2,13 @@
 import browser
 import shading { Vec2, vec2 }
 import extra/gestures
+import ./help
 import ./readouts
 import ./stage
 import ./toolbar { Toolbar }
 
 view Page() {
-  <main class="dark">
+  <main class="dark" on.keydown={help.hear(event)}>
     <Street/>
     <readouts.Title/>
     if stage.lacks_gpu {
@@ -17,6 +18,7 @@ view Page() {
       if stage.latest_portrait is some(moth) { <readouts.MothCard moth={moth}/> }
       <Toolbar census={census}/>
     }
+    <help.Help/>
   </main>
 }
 

@@ -241,3 +241,35 @@ test "a moth that's followed has a white thread, and a card that tells of it" {
   wait(125ms)
   expect tab.count(css(".moth")) == 0
 }
+
+test "the keys move the grate, hang a rival, send a gust and open the help" {
+  set_time_limit(2m)
+  tab = open_street()
+  tab.set_gpu_drawing(false)
+  for key in ["p", "right", "right", "right", "left", "h", "g"] { tab.press(key) }
+  skip(tab, 1s)
+  expect has_grate_at(tab, vec2(-36.8, -15))
+  expect tab.texts(css("[aria-pressed=true]")) == ["Honeysuckle"]
+  expect tab.value("Breeze") != "60"
+
+  tab.press("?")
+  expect tab.is_visible("Send a gust through the steam")
+  tab.click("Back to the street")
+  expect not tab.is_visible("Send a gust through the steam")
+}
+
+test "on a phone the controls fit, and the street is drawn to the new shape" {
+  set_time_limit(2m)
+  tab = open_street()
+  tab.resize(360, 720)
+  skip(tab, 1s)
+  (bar, title, tally) = (
+    tab.bounding_box(css(".toolbar")),
+    tab.bounding_box(css("header")),
+    tab.bounding_box(css(".tally")),
+  )
+  expect bar.x >= 0.0 and bar.x + bar.width <= 360.0 and title.x + title.width <= tally.x
+
+  // The window is now 76 units wide, with a lamp just right of its middle.
+  expect tab.color_at(css("canvas"), 184.7, 523.4).r > 220
+}

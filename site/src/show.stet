@@ -14,12 +14,14 @@ const most_ticks_per_frame = 4.0
 // The shutter opens this long before the first frame, so that it already has tracks.
 pub const head_start_ticks = 5 * ticks_per_second
 
-// Places are given as a `uv` in the window.
+// The pointer's places are given as a `uv` in the window.
 pub type Order =
   | press(Vec2)
   | drag(Vec2)
   | release
   | tap(Vec2)
+  | nudge(by: Vec2)
+  | gust
   | toggle_rival(Scent)
   | lean(degrees: Int)
   | toggle_spotlight
@@ -49,6 +51,8 @@ pub fn Show.obey(edit self, order: Order) {
     :drag(uv) => @hand.drag(edit @world, uv)
     :release => @hand.release(edit @world)
     :tap(uv) => hand.tap(edit @world, uv)
+    :nudge(by) => @world.nudge_grate(by)
+    :gust => @world.gust()
     :toggle_rival(scent) => @world.toggle_rival(scent)
     :lean(degrees) => @world.lean_breeze(F32(degrees).to_radians())
     :toggle_spotlight => @spotlight = if @spotlight is none { Spotlight.new(@world) } else { none }

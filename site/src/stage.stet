@@ -16,7 +16,8 @@ var screen: HTMLCanvasElement? = none
 var gpu_state = Gpu.unknown
 var orders: List<Order> = []
 
-pub var is_paused = false
+// Someone who has asked for less motion gets a still picture, until they touch it.
+pub var is_paused = Window.matches_media("(prefers-reduced-motion: reduce)")
 pub var latest_census: Census? = none
 pub var latest_portrait: Portrait? = none
 pub live lacks_gpu = @gpu_state == :missing
@@ -25,8 +26,9 @@ pub fn use_canvas(canvas: HTMLCanvasElement) { @screen = canvas }
 
 pub fn toggle_pause() { @is_paused = not @is_paused }
 
-// The show obeys at its next frame.
+// The show obeys at its next frame. An order that takes time to show also ends a pause.
 pub fn order(order: Order) {
+  if order is not :release | :new_exposure { @is_paused = false }
   if @gpu_state is :ready(_) { @orders.push(order) }
 }
 

@@ -2,6 +2,7 @@
 import icons { Icon }
 import widgets/tooltips
 import ./census { Census }
+import ./help
 import ./scent { Scent }
 import ./stage
 
@@ -27,6 +28,8 @@ pub view Toolbar(census: Census) {
         max="72"
         step="2"
         value={census.lean}
+        // The slider keeps its arrow keys, which would otherwise move the grate.
+        on.keydown={if event.key.starts_with("Arrow") { event.stop_propagation() }}
         on.input={stage.order(:lean(value))}
       />
     </label>
@@ -42,6 +45,7 @@ pub view Toolbar(census: Census) {
       icon={if stage.is_paused { icons.play } else { icons.pause }}
       on.click={stage.toggle_pause()}
     />
+    <Tool label="Help" icon={icons.circle_question_mark} on.click={help.open()}/>
   </div>
   <tooltips.Tooltips/>
 }

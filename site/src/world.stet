@@ -63,6 +63,11 @@ pub fn World.move_source(edit self, scent: Scent, to: Vec2) {
   }
 }
 
+// The grate is the first source, and is never taken away.
+fn World.grate(self) -> Source { @sources[0] }
+
+pub fn World.nudge_grate(edit self, by: Vec2) { @move_source(:violet, @grate().goal + by) }
+
 pub fn World.rivals(self) -> List<Source> { @sources.filter(source => source.scent != :violet) }
 
 pub fn World.has(self, scent: Scent) -> Bool { @sources.any(source => source.scent == scent) }
@@ -88,6 +93,13 @@ pub fn World.lean_breeze(edit self, lean: F32) { @wind.set_lean(lean) }
 pub fn World.stir(edit self, at: Vec2, stroke: Vec2) {
   @wind.stir(at, stroke)
   @dust.kick_up(at, stroke)
+}
+
+// Cuts across the violet steam, where it's three seconds downwind of the grate.
+pub fn World.gust(edit self) {
+  middle = @grate().at + @wind.breeze * 3
+  stroke = @wind.breeze.perpendicular() * (if @ticks % 2 == 0 { 0.6 } else { -0.6 })
+  for k in -2..=2 { @stir(middle + stroke * F32(k), stroke) }
 }
 
 pub fn World.time(self) -> F32 { F32(@ticks) * tick_seconds }

@@ -1,7 +1,7 @@
 // Draws the moths, and the stitch of light that each one leaves in a tick.
 import gpu
 import graphics { RenderPass }
-import shading { Rgb, Vec2, sin, smoothstep, vec2 }
+import shading { Rgb, Vec2, modulo, sin, smoothstep, vec2 }
 import ../moth { Moth }
 import ../street { tick_seconds }
 import ./colors
@@ -73,7 +73,7 @@ fn stitch(at: Vec2) -> F32 { smoothstep(1.1 - at.x * at.x * 0.5, 0, at.y) }
 pub fn draw_wings(edit pass: RenderPass, swarm: gpu.Buffer<Sprite>, time: F32, lag: F32) {
   draw_patches(edit pass, swarm, (moth, corner) => {
     heading = (moth.velocity + vec2(0, -0.01)).normalize_or_zero()
-    beat = 0.72 + 0.28 * sin(time * 47 + moth.shine.ln() * 900)
+    beat = 0.72 + 0.28 * sin(modulo(time, 20) * 47.124 + moth.shine.ln() * 900)
     offset = (corner * vec2(1, beat)).rotate(heading) * (0.3 + moth.shine.sqrt() * 0.7)
     light = (moth.light + colors.moonlit * 0.05) * (0.55 + moth.shine * 1.5)
     (moth.at - moth.velocity * lag + offset, light)

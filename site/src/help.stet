@@ -1,0 +1,55 @@
+// The keyboard's commands, and the dialog that explains the street.
+import shading { vec2 }
+import widgets/dialog
+import widgets/shortcuts { Command }
+import ./show { Order }
+import ./stage
+
+type Action = order(Order) | pause | help
+
+const commands: List<Command<Action>> = [
+  Command { id: :order(:nudge(vec2(-8, 0))), label: "Move the grate left", keys: "left" },
+  Command { id: :order(:nudge(vec2(8, 0))), label: "Move the grate right", keys: "right" },
+  Command { id: :order(:toggle_rival(:honeysuckle)), label: "Honeysuckle", keys: "h" },
+  Command { id: :order(:toggle_rival(:jasmine)), label: "Jasmine", keys: "j" },
+  Command { id: :order(:gust), label: "Send a gust through the steam", keys: "g" },
+  Command { id: :order(:toggle_spotlight), label: "Follow a moth", keys: "f" },
+  Command { id: :order(:new_exposure), label: "Start a new exposure", keys: "e" },
+  Command { id: :pause, label: "Pause or play", keys: "p" },
+  Command { id: :help, label: "Show this help", keys: "?" },
+]
+
+var listener = shortcuts.Listener()
+var is_open = false
+
+pub fn open() { @is_open = true }
+
+pub fn hear(key: KeyEvent) {
+  chosen = @listener.press(key, commands) else return
+  match chosen {
+    :order(order) => stage.order(order)
+    :pause => stage.toggle_pause()
+    :help => open()
+  }
+}
+
+pub view Help() {
+  if @is_open {
+    <dialog.Dialog aria-label="How the moths search" on.close={@is_open = false}>
+      <h2>"How the moths search"</h2>
+      <p>
+        "A moth can't see where a smell comes from. At each whiff it surges upwind, and its track turns gold. "
+        "When it loses the scent it sweeps from side to side, wider each time, until the next whiff."
+      </p>
+      <p>
+        "Each moth learns how long the gaps between whiffs tend to be, and times its sweeps to match. "
+        "The gaps are shorter near a source, so the zigzags narrow there. "
+        "A moth that arrives drinks its fill, and drifts off until it's hungry again."
+      </p>
+      <shortcuts.Sheet commands={commands}/>
+      <footer>
+        <button class="primary" on.click={@is_open = false}>"Back to the street"</button>
+      </footer>
+    </dialog.Dialog>
+  }
+}
