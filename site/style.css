@@ -64,7 +64,8 @@ aside dd { font-variant-numeric: tabular-nums; }
 .breeze { display: flex; align-items: center; gap: 0.4rem; margin: 0; padding: 0 0.6rem; }
 .breeze input { width: 6rem; }
 
-dialog { font-size: 0.9rem; }
+dialog { font-size: 0.9rem; color: var(--ink); background: #121024; }
+dialog p { color: inherit; }
 dialog h2 { font-style: italic; font-weight: 400; }
 
 /* The figures move up out of the toolbar's way. */

@@ -89,18 +89,18 @@ pub fn Picture.draw(
   for edit weave in @steam { weave.lag = lag }
 
   var frame = Frame.new(canvas)
-  scenery = frame.render_to_texture(
-    frame.width,
-    frame.height,
-    transparent,
-    (edit pass) => @draw_scenery(edit pass, world, lag),
-  )
   lights = frame.render_to_texture(
     frame.width,
     frame.height,
     transparent,
     (edit pass) => @draw_lights(edit pass, world, spotlight, lag),
     sampler: with_mipmaps,
+  )
+  scenery = frame.render_to_texture(
+    frame.width,
+    frame.height,
+    transparent,
+    (edit pass) => @draw_scenery(edit pass, world, lights, lag),
   )
   glow = film.glow_of(edit frame, lights, world.view)
   frame.render_to_screen(
@@ -109,14 +109,14 @@ pub fn Picture.draw(
   )
 }
 
-fn Picture.draw_scenery(self, edit pass: RenderPass, world: World, lag: F32) {
+fn Picture.draw_scenery(self, edit pass: RenderPass, world: World, lights: Texture, lag: F32) {
   (view, time) = (world.view, world.time() - lag)
   pass.camera = view
   pass.fill(pixel => {
     (at, town) = (pixel.position_2d(), @town.sample(pixel.uv))
     if town.a == 1 { return town.rgb() }
     behind = if at.y > street.doorstep_y {
-      road.color_at(at, view, @town)
+      road.color_at(at, view, @town, lights)
     } else {
       sky.color_at(at, view, time)
     }

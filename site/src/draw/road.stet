@@ -1,4 +1,4 @@
-// The wet cobbles and the pavement, which mirror the houses.
+// The wet cobbles and the pavement, which mirror the houses and the steam.
 import graphics { Texture }
 import shading { Camera2d, Rgb, Vec2, floor, fract, ln, noise, rgb, smoothstep, vec2 }
 import ../street { curb_y, doorstep_y }
@@ -10,13 +10,14 @@ const night_light = rgb(0.008, 0.011, 0.026)
 // `stone` is how much light the ground gives back, and `tilt` is how far it bends a reflection.
 data Ground { stone: F32, tilt: Vec2 }
 
-pub fn color_at(at: Vec2, view: Camera2d, town: Texture) -> Rgb {
+pub fn color_at(at: Vec2, view: Camera2d, town: Texture, lights: Texture) -> Rgb {
   is_road = at.y > curb_y
   dry = if is_road { cobbles(at) } else { flagstones(at) }
   puddle = if is_road { smoothstep(0.54, 0.62, billows(at * vec2(0.045, 0.2) + 7)) } else { 0 }
   ripple = vec2(noise(at * vec2(0.5, 3)) - 0.5, 0) * 0.5
   mirrored = vec2(at.x, 2 * doorstep_y - at.y + 2) + dry.tilt.mix(ripple, puddle)
-  reflection = town.sample(street.uv_of(view, mirrored), 2.5 - puddle * 1.8).rgb()
+  (uv, blur) = (street.uv_of(view, mirrored), 2.5 - puddle * 1.8)
+  reflection = town.sample(uv, blur).rgb() + lights.sample(uv, blur + 0.8).rgb() * 0.45
   (night_light + lamps.pool_at(at)) * (dry.stone * (1 - puddle * 0.6))
     + reflection * (dry.stone * 0.4 * (1 - puddle) + puddle * 0.5)
 }

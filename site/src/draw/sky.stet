@@ -8,7 +8,7 @@ const moonlight = rgb(0.62, 0.72, 0.9)
 const moon_radius: F32 = 3.4
 
 pub fn color_at(at: Vec2, view: Camera2d, time: F32) -> Rgb {
-  from_moon = at - (view.top_left + view.size * vec2(0.36, 0.15))
+  from_moon = at - vec2(view.size.x * -0.14, -45 - view.size.y * 0.4)
   halo = exp(-from_moon.length() / 9)
   clear = zenith.mix(horizon, exp(min(at.y + 52, 0) / 20)) + moonlight * (
     stars(at, time) * smoothstep(3.4, 9, from_moon.length()) + moon(from_moon) + halo * 0.035
