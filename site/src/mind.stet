@@ -47,6 +47,10 @@ pub fn Mind.tick(edit self, senses: Senses) {
   spec is_at_source = old @activity == :drinking and senses.nectar == old @search.trail
 
   // The search's rules hold for the whole moth.
+  claim if old @activity == :searching and @activity != :spent {
+    @search == after_sensing(old @search, senses.whiff)
+  }
+
   claim @search.trail is none or @search.trail == senses.whiff or @search.trail == old @search.trail
   claim if @search.width() > old @search.width() { senses.whiff is none }
   claim if senses.whiff is not none { @search.width() == 0 }
@@ -61,6 +65,16 @@ pub fn Mind.tick(edit self, senses: Senses) {
   claim if @tank.drunk != old @tank.drunk { is_at_source or old @activity == :sipping }
   claim if is_at_source and not old @tank.is_full() { @tank.drunk > old @tank.drunk }
 
+  // A moth that runs dry isn't lost for good, and one that can't smell a source never lands on it.
+  claim if old @activity == :spent and senses.is_on_ground { @activity == :sipping }
+  claim if old @activity == :sipping {
+    @tank.carried > old @tank.carried or @activity == :searching
+  }
+
+  claim if @activity == :drinking and old @activity != :drinking {
+    senses.whiff is not none and senses.nectar == senses.whiff
+  }
+
   match @activity {
     :searching => @hunt(senses)
     :drinking => @drink(senses.nectar)
@@ -68,6 +82,12 @@ pub fn Mind.tick(edit self, senses: Senses) {
     :spent => if senses.is_on_ground { @activity = :sipping }
     :sipping => @sip_dew()
   }
+}
+
+spec fn after_sensing(search: Search, whiff: Scent?) -> Search {
+  var after = search
+  after.sense(whiff)
+  after
 }
 
 // The moth has left the street, and whatever trail it had is behind it.

@@ -2,7 +2,9 @@
 // can see a source, or another moth.
 import shading { Camera2d, Vec2, direction, modulo, vec2 }
 import ./dice { Dice }
+import ./fuel
 import ./mind { Mind, Senses }
+import ./search
 import ./street { tick_seconds }
 
 const surge_speed: F32 = 10.5
@@ -22,18 +24,25 @@ pub type Moth {
 }
 
 pub fn Moth.new(seed: u32, view: Camera2d) -> Moth {
+  claim result.mind.search.trail is none
+
   var dice = Dice.new(seed)
   mind = Mind.new(
-    usual_gap: dice.between(8, 30).to_int_clamped(1, 90),
+    usual_gap: dice.between(8, 30).to_int_clamped(1, search.longest_gap),
     side: if dice.chance(0.5) { :left } else { :right },
-    first_meal: dice.between(900, 2600).to_int_clamped(0, 3000),
-    appetite: dice.between(1500, 2300).to_int_clamped(0, 3000),
+    first_meal: dice.between(900, 2600).to_int_clamped(0, fuel.capacity),
+    appetite: dice.between(1500, 2300).to_int_clamped(0, fuel.capacity),
   )
   at = street.place_at(street.air_around(view), dice.uv())
   Moth { mind, at, threshold: dice.between(0.5, 2.5), whim: dice.between(0, 6.3), dice }
 }
 
 pub fn Moth.tick(edit self, senses: Senses, wind: Vec2) {
+  claim @mind.search.trail is none
+    or @mind.search.trail == senses.whiff
+    or @mind.search.trail == old @mind.search.trail
+  claim if senses.whiff is not none { @mind.search.width() == 0 }
+
   @mind.tick(senses)
   @felt_wind = @felt_wind.mix(wind, 0.03)
   @whim += @dice.between(-0.3, 0.3)
@@ -67,6 +76,8 @@ fn Moth.search_velocity(self) -> Vec2 {
 
 // A moth that leaves the air by one edge comes back by the opposite one, with no trail to follow.
 pub fn Moth.stay_in(edit self, air: Camera2d) {
+  claim @mind == old @mind or (@mind.search.trail is none and @mind.tank == old @mind.tank)
+
   inside = @at - air.top_left
   if 0 <= inside.x <= air.size.x and 0 <= inside.y <= air.size.y { return }
   @at = air.top_left + vec2(modulo(inside.x, air.size.x), modulo(inside.y, air.size.y))

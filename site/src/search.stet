@@ -16,7 +16,8 @@ pub type Gap = Int where 1 <= it <= longest_gap
 
 pub type Side = left | right
 
-// `sweeps` counts those since the last whiff, and `countdown` is the ticks until the next one.
+// `sweeps` counts those since the last whiff, `silence` counts the ticks since it, and `countdown`
+// is the ticks until the next sweep.
 pub type Search {
   // The scent that the moth is following, if any.
   pub readonly trail: Scent? = none,
@@ -26,7 +27,7 @@ pub type Search {
   silence: Int = 0,
   countdown: Int = 0,
 }
-  claim 0 <= @sweeps <= most_sweeps and @silence >= 0
+  claim 0 <= @sweeps <= most_sweeps and 0 <= @silence <= longest_gap
   claim if @trail is none { @sweeps == 0 and @silence == 0 }
 
 pub fn Search.new(usual_gap: Gap, side: Side) -> Search {
@@ -35,7 +36,11 @@ pub fn Search.new(usual_gap: Gap, side: Side) -> Search {
   Search { usual_gap, side }
 }
 
-pub fn Search.is_surging(self) -> Bool { @trail is not none and @sweeps == 0 }
+pub fn Search.is_surging(self) -> Bool {
+  claim result == (@trail is not none and @width() == 0)
+
+  @trail is not none and @sweeps == 0
+}
 
 // What the moth smelled in the last tick.
 pub fn Search.whiff(self) -> Scent? {
@@ -45,7 +50,15 @@ pub fn Search.whiff(self) -> Scent? {
 // The width of the sweep that's under way, or 0 if there's none. A moth that's used to long gaps
 // sweeps wide, and one that's used to short gaps sweeps tight.
 pub fn Search.width(self) -> Int {
+  claim result >= 0 and (result == 0) == (@sweeps == 0)
+
   if @sweeps == 0 { 0 } else { shortest_move + @sweeps * (2 + @usual_gap / 3) }
+}
+
+pub proof fn longer_gaps_mean_wider_sweeps(hasty: Search, patient: Search) {
+  require hasty.sweeps == patient.sweeps and hasty.sweeps > 0
+  claim if hasty.usual_gap <= patient.usual_gap { hasty.width() <= patient.width() }
+  claim if hasty.usual_gap + 3 <= patient.usual_gap { hasty.width() < patient.width() }
 }
 
 // One tick passes, with this on the antennae.
@@ -71,9 +84,10 @@ pub fn Search.sense(edit self, whiff: Scent?) {
   }
 
   // It learns from each gap that a whiff ends or that it gives up on, and from nothing else.
-  claim @silence == (if whiff is none and @trail is not none { old @silence + 1 } else { 0 })
+  claim @silence
+    == (if whiff is none and @trail is not none { min(old @silence + 1, longest_gap) } else { 0 })
   claim if old @silence > 0 and @silence == 0 {
-    @usual_gap == learn(old @usual_gap, min(old @silence, longest_gap))
+    @usual_gap == learn(old @usual_gap, old @silence)
   } else {
     @usual_gap == old @usual_gap
   }
@@ -111,11 +125,11 @@ fn Search.miss(edit self) {
     return
   }
 
-  @silence += 1
+  @silence = min(@silence + 1, longest_gap)
 }
 
 fn Search.end_gap(edit self) {
-  if @silence > 0 { @usual_gap = learn(@usual_gap, min(@silence, longest_gap)) }
+  if @silence > 0 { @usual_gap = learn(@usual_gap, @silence) }
   @silence = 0
 }
 

@@ -86,3 +86,43 @@ test "a rival feeds moths while it hangs, and is forgotten once it's taken down"
   expect world.sources.map(source => source.scent) == [Scent.violet]
   expect world.moths.all(moth => moth.mind.search.trail != :honeysuckle)
 }
+
+type Meddling = stir(i8, i8, i8, i8) | move(Scent, i8, i8) | toggle(Scent) | gust | resize(u8)
+
+fn meddle(edit world: World, meddling: Meddling) {
+  match meddling {
+    :stir(x, y, across, down) => world.stir(vec2(F32(x), F32(y)), vec2(F32(across), F32(down)))
+    :move(scent, x, y) => world.move_source(scent, vec2(F32(x), F32(y)))
+    :toggle(scent) => world.toggle_rival(scent)
+    :gust => world.gust()
+    :resize(shape) => world.resize(F32(shape) / 32)
+  }
+}
+
+test "whatever the viewer does, the moths stay in the air and keep their rules" (
+  steps: List<Meddling>,
+) {
+  set_time_limit(3m)
+  var world = World.new(1, 1, moths: 40)
+  for meddling in steps {
+    meddle(edit world, meddling)
+    before = copy world.moths
+    world.tick()
+    bounds = street.air_around(world.view)
+    for k, moth in world.moths {
+      expect (street.uv_of(bounds, moth.at) - 0.5).max_abs_component() <= 0.5001
+      (whiff, search) = (world.air.senses_at(before[k].at, moth.threshold).whiff, moth.mind.search)
+      expect search.trail is none or [whiff, before[k].mind.search.trail].has(search.trail)
+      expect whiff is none or search.width() == 0
+    }
+  }
+}
+
+test "five minutes on, the swarm is still hunting" {
+  set_time_limit(3m)
+  var world = World.new(1.6, 1, moths: 200)
+  run_for(edit world, 300)
+  expect world.moths.count(moth => moth.mind.search.trail is not none) > 30
+  expect world.moths.count(moth => moth.mind.activity is :spent | :sipping) < 20
+  expect world.moths.all(moth => moth.mind.tank.drunk > 3000)
+}
