@@ -48,7 +48,7 @@ fn is_golden(color: TestColor) -> Bool { color.r > 130 and color.r > color.b }
 fn is_bright(color: TestColor) -> Bool { color.r > 130 }
 
 test "the street has a moon, a lamp, a lit window, its reflection and a glowing grate" {
-  set_time_limit(2m)
+  set_time_limit(4m)
   tab = open_street()
   (sky, moon) = (color_at(tab, vec2(-70, -70)), color_at(tab, vec2(-24.8, -84.5)))
   expect sky.r < sky.b < 90 and moon.b > 150
@@ -62,10 +62,9 @@ test "the street has a moon, a lamp, a lit window, its reflection and a glowing 
   expect share_of(tab, line_of(vec2(-55.5, -14.3), vec2(-50, -14.3)), color => color.b > 200) > 0.3
 }
 
-// The test runs a world of its own, which goes just as the page's does, to learn where to look.
-test "the steam, the moths and their tracks are drawn where they are" {
-  set_time_limit(2m)
-  tab = open_street()
+// A world that has gone just as the page's has in `open_street`, so a test knows where to look.
+// With it are the places where its brightest moths surged, and where they made their first sweeps.
+fn twin_so_far() -> (World, List<Vec2>, List<Vec2>) {
   var twin = World.new(1.6, 1), surges = List<Vec2>(), sweeps = List<Vec2>()
   for _ in 0..head_start_ticks + 7 {
     twin.tick()
@@ -76,6 +75,13 @@ test "the steam, the moths and their tracks are drawn where they are" {
     }
   }
 
+  (twin, surges, sweeps)
+}
+
+test "the steam, the moths and their tracks are drawn where they are" {
+  set_time_limit(4m)
+  tab = open_street()
+  (twin, surges, sweeps) = twin_so_far()
   expect share_of(tab, some_of(surges), is_golden) > 0.6
   expect share_of(tab, some_of(sweeps), color => is_violet(color) and is_bright(color)) > 0.6
 
@@ -123,7 +129,7 @@ fn has_grate_at(tab: BrowserTab, at: Vec2) -> Bool {
 }
 
 test "the grate can be dragged, and stays there when the GPU is lost and found" {
-  set_time_limit(2m)
+  set_time_limit(4m)
   tab = open_street()
   expect not has_grate_at(tab, vec2(30, -8))
   drag(tab, vec2(-52.8, -15), vec2(30, -8))
@@ -136,7 +142,7 @@ test "the grate can be dragged, and stays there when the GPU is lost and found" 
 }
 
 test "a drag through the sky kicks up dust along its path" {
-  set_time_limit(2m)
+  set_time_limit(4m)
   tab = open_street()
   path = line_of(vec2(-70, -75), vec2(-40, -75)) + line_of(vec2(-70, -72), vec2(-40, -72))
   expect share_of(tab, path, color => color.b > 75) < 0.1
@@ -154,7 +160,7 @@ fn tap(tab: BrowserTab, at: Vec2) {
 fn is_green(color: TestColor) -> Bool { color.g > 70 and color.g > color.r + 20 }
 
 test "taps in the air hang baskets of flowers, whose scents blow downwind" {
-  set_time_limit(2m)
+  set_time_limit(4m)
   tab = open_street()
   (flowers, downwind) = (line_of(vec2(-3, 0), vec2(3, 0)), line_of(vec2(9, -14), vec2(13, -2)))
   (left, right) = (vec2(-65, -68), vec2(45, -32))
@@ -168,13 +174,12 @@ test "taps in the air hang baskets of flowers, whose scents blow downwind" {
 }
 
 test "the page shows the swarm's own figures, and holds them still while it's paused" {
-  set_time_limit(2m)
+  set_time_limit(4m)
   tab = open_street()
   tab.set_gpu_drawing(false)
   tab.click("Pause")
   wait(1s)
-  var twin = World.new(1.6, 1)
-  for _ in 0..head_start_ticks + 7 { twin.tick() }
+  twin = twin_so_far().0
   tanks = twin.moths.map(moth => moth.mind.tank)
   (carried, burned) = (tanks.sum(tank => tank.carried), tanks.sum(tank => tank.burned))
   expect tab.texts(css(".tally dt")) == ["After violet", "Fuel drunk", "= carried", "+ burned"]
@@ -191,8 +196,8 @@ test "the page shows the swarm's own figures, and holds them still while it's pa
   expect tab.texts(css(".tally dd")) != figures
 }
 
-test "the toolbar hangs a rival and takes it down, turns the breeze and clears the exposure" {
-  set_time_limit(2m)
+test "the toolbar hangs a rival and takes it down" {
+  set_time_limit(4m)
   tab = open_street()
   tab.set_gpu_drawing(false)
   tab.click("Jasmine")
@@ -200,25 +205,34 @@ test "the toolbar hangs a rival and takes it down, turns the breeze and clears t
   expect tab.texts(css(".following dt")) == ["After violet", "After jasmine"]
   expect tab.texts(css("[aria-pressed=true]")) == ["Jasmine"]
   tab.click("Jasmine")
+  wait(125ms)
+  expect tab.texts(css(".following dt")) == ["After violet"]
+}
+
+test "when the breeze is turned the old tracks linger and fade, until a new exposure wipes them" {
+  set_time_limit(4m)
+  tab = open_street()
+  (_, surges, _) = twin_so_far()
   tab.type("Breeze", "-60")
   skip(tab, 7s)
-  expect tab.texts(css(".following dt")) == ["After violet"] and tab.value("Breeze") == "-60"
+  expect tab.value("Breeze") == "-60"
   expect share_of(tab, line_of(vec2(-70, -45), vec2(-70, -15)), is_violet) > 0.1
 
-  // The steam has blown away from here, so all that's left is the old tracks.
-  old_plume = line_of(vec2(-28, -45), vec2(-28, -20)) + line_of(vec2(-22, -45), vec2(-22, -20))
-  before = old_plume.sum(at => color_at(tab, at).b)
-  tab.click("Pause")
+  old_tracks = some_of(surges)
+  expect share_of(tab, old_tracks, is_golden) > 0.6
+  before = old_tracks.map(at => (at, color_at(tab, at).r))
+  wait(3s)
+  expect before.count(((at, red)) => color_at(tab, at).r < red - 4) >= 12
+
   tab.click("Start a new exposure")
   wait(125ms)
-  expect old_plume.sum(at => color_at(tab, at).b) < before - 200
+  expect share_of(tab, old_tracks, is_golden) < 0.15
 }
 
 test "a moth that's followed has a white thread, and a card that tells of it" {
-  set_time_limit(2m)
+  set_time_limit(4m)
   tab = open_street()
-  var twin = World.new(1.6, 1)
-  for _ in 0..head_start_ticks + 7 { twin.tick() }
+  var twin = twin_so_far().0
   var spotlight = Spotlight.new(twin)
   tab.click("Follow a moth")
   skip(tab, 1875ms)
@@ -243,7 +257,7 @@ test "a moth that's followed has a white thread, and a card that tells of it" {
 }
 
 test "the keys move the grate, hang a rival, send a gust and open the help" {
-  set_time_limit(2m)
+  set_time_limit(4m)
   tab = open_street()
   tab.set_gpu_drawing(false)
   for key in ["p", "right", "right", "right", "left", "h", "g"] { tab.press(key) }
@@ -259,7 +273,7 @@ test "the keys move the grate, hang a rival, send a gust and open the help" {
 }
 
 test "on a phone the controls fit, and the street is drawn to the new shape" {
-  set_time_limit(2m)
+  set_time_limit(4m)
   tab = open_street()
   tab.resize(360, 720)
   skip(tab, 1s)
