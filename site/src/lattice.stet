@@ -17,7 +17,9 @@ pub fn Lattice.new(view: Camera2d, spacing: F32) -> Lattice {
   }
 }
 
-pub fn Lattice.zeros(self) -> List<F32> { List.filled(@columns * @rows, 0) }
+pub fn Lattice.size(self) -> Int { @columns * @rows }
+
+pub fn Lattice.zeros(self) -> List<F32> { List.filled(@size(), 0) }
 
 // Calls `visit` for each point that's within `radius`. It's given the point's index, and the way
 // there from the center, measured in radii.

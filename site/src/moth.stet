@@ -22,6 +22,8 @@ pub type Moth {
   whim: F32,
   dice: Dice,
 }
+  // So clean air never smells of anything.
+  claim @threshold > 0
 
 pub fn Moth.new(seed: u32, view: Camera2d) -> Moth {
   claim result.mind.search.trail is none

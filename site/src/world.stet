@@ -2,6 +2,7 @@
 import shading { Camera2d, Vec2, vec2 }
 import ./air { Air }
 import ./dust { Dust }
+import ./mind { Senses }
 import ./moth { Moth }
 import ./plume { Plume }
 import ./scent { Scent }
@@ -25,6 +26,7 @@ pub type World {
   pub readonly ticks: Int = 0,
   air: Air,
 }
+  claim @plumes.size == Scent.all.size and every k, plume in @plumes { Int(plume.scent) == k }
 
 // `aspect` is the window's width over its height. The breeze starts out blowing from the grate
 // toward the far corner, and the steam has already had time to get there.
@@ -105,6 +107,24 @@ pub fn World.gust(edit self) {
 pub fn World.time(self) -> F32 { F32(@ticks) * tick_seconds }
 
 pub fn World.tick(edit self) {
+  // Whatever a moth is doing, all that reaches it is what it senses, and the wind where it is.
+  claim @moths.size == old @moths.size
+  claim every k, moth in old @moths {
+    identical(some(@moths[k]), flown(moth, @senses_of(moth), @wind.at(moth.at), @view))
+  }
+
+  // It only smells a scent whose source it's touching, or whose steam it's in.
+  claim every moth in old @moths {
+    if @senses_of(moth).whiff is some(scent) {
+      @air.is_in_steam(moth.at, scent, @plumes)
+        or any near in @sources { near.scent == scent and air.touches(moth.at, near) }
+    }
+  }
+
+  // No source can tell on itself through the wind, or by moving the edges of the street.
+  claim @ticks == old @ticks + 1 and identical(@view, old @view)
+  claim identical(some(@wind), blown(old @wind, @time()))
+
   @blow()
   @air.gather(@plumes, @sources)
   bounds = street.air_around(@view)
@@ -114,8 +134,27 @@ pub fn World.tick(edit self) {
   }
 }
 
+spec fn World.senses_of(self, moth: Moth) -> Senses { @air.senses_at(moth.at, moth.threshold) }
+
+// Only claims call this and `blown`. To a proof, each is none if it doesn't return.
+fn flown(moth: Moth, senses: Senses, wind: Vec2, view: Camera2d) -> Moth? {
+  var after = moth
+  after.tick(senses, wind)
+  after.stay_in(street.air_around(view))
+  after
+}
+
+fn blown(wind: Wind, time: F32) -> Wind? {
+  var after = wind
+  after.tick(time)
+  after
+}
+
 // Moves the wind, the sources and their steam. The moths have no effect on any of them.
 fn World.blow(edit self) {
+  claim identical(@moths, old @moths) and identical(@view, old @view)
+  claim @ticks == old @ticks + 1 and identical(some(@wind), blown(old @wind, @time()))
+
   @ticks += 1
   @wind.tick(@time())
   @dust.drift(@wind)

@@ -1,3 +1,5 @@
+import ./mind { Activity }
+
 fn run_for(edit world: World, seconds: Int) {
   for _ in 0..seconds * ticks_per_second { world.tick() }
 }
@@ -27,6 +29,34 @@ test "where the grate is makes no difference to a moth until it has smelled it" 
   var one = World.new(1.6, seed, moths: 300), other = World.new(1.6, seed, moths: 300)
   other.sources[0].move_to(vec2(10, -8), other.view)
   expect 50 < count_untouched(edit one, edit other, :violet) < 250
+}
+
+fn smells_nothing(moth: Moth, world: World) -> Bool {
+  world.air.senses_at(moth.at, moth.threshold).whiff is none
+}
+
+// The twins share their moths again before each tick, so this reaches those that have smelled
+// something before, and those that are old enough to have run dry.
+test "whatever a moth is doing, sources that it can't smell now make no difference to it" {
+  set_time_limit(3m)
+  var one = World.new(1.6, 1, moths: 200), other = World.new(1.6, 1, moths: 200)
+  other.move_source(:violet, vec2(10, -8))
+  other.toggle_rival(:jasmine)
+  var compared = Set<Activity>()
+  for _ in 0..70 * ticks_per_second {
+    before = copy one.moths
+    other.moths = before
+    one.tick()
+    other.tick()
+    for k, moth in before {
+      if smells_nothing(moth, one) and smells_nothing(moth, other) {
+        expect one.moths[k] == other.moths[k]
+        compared.add(moth.mind.activity)
+      }
+    }
+  }
+
+  expect Activity.all.all(activity => compared.has(activity))
 }
 
 test "many moths find the grate, and far fewer blunder onto it without its steam" {
