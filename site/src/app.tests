@@ -196,6 +196,25 @@ test "the page shows the swarm's own figures, and holds them still while it's pa
   expect tab.texts(css(".tally dd")) != figures
 }
 
+test "the swarm keeps its fuel and what it has learned through a new window and a new GPU" {
+  set_time_limit(4m)
+  tab = open_street()
+  tab.set_gpu_drawing(false)
+  tab.click("Follow a moth")
+  wait(1s)
+  tab.click("Pause")
+  wait(500ms)
+  figures = tab.texts(css("dd"))
+  expect figures.size == 6
+
+  tab.resize(360, 720)
+  wait(500ms)
+  expect tab.texts(css("dd")) == figures
+  tab.lose_gpu(missing_for: 1s)
+  wait(3s)
+  expect tab.texts(css("dd")) == figures
+}
+
 test "the toolbar hangs a rival and takes it down" {
   set_time_limit(4m)
   tab = open_street()

@@ -58,9 +58,14 @@ pub fn Mind.tick(edit self, senses: Senses) {
     @search.is_surging() and @search.trail == senses.whiff
   }
 
+  // What it has learned lasts through a meal, a rest or a fall.
+  claim if old @activity != :searching or @activity == :spent {
+    @search.usual_gap == old @search.usual_gap
+  }
+
   // Flying always burns fuel, and nothing else does. Fuel only comes from a source or the street.
   claim (@tank.burned > old @tank.burned) == (was_flying and @activity != :spent)
-  claim @tank.burned >= old @tank.burned
+  claim @tank.burned >= old @tank.burned and @tank.drunk >= old @tank.drunk
   claim if was_flying and old @tank.carried >= drift_cost { @activity != :spent }
   claim if @tank.drunk != old @tank.drunk { is_at_source or old @activity == :sipping }
   claim if is_at_source and not old @tank.is_full() { @tank.drunk > old @tank.drunk }

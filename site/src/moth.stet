@@ -40,6 +40,10 @@ pub fn Moth.new(seed: u32, view: Camera2d) -> Moth {
 }
 
 pub fn Moth.tick(edit self, senses: Senses, wind: Vec2) {
+  // So all of the mind's rules hold for a moth in flight.
+  claim some(@mind) == after_thinking(old @mind, senses)
+  claim @mind.tank.drunk >= old @mind.tank.drunk and @mind.tank.burned >= old @mind.tank.burned
+
   claim @mind.search.trail is none
     or @mind.search.trail == senses.whiff
     or @mind.search.trail == old @mind.search.trail
@@ -50,6 +54,13 @@ pub fn Moth.tick(edit self, senses: Senses, wind: Vec2) {
   @whim += @dice.between(-0.3, 0.3)
   @velocity = @velocity.mix(@wanted_velocity(wind), 0.42)
   @at += @velocity * tick_seconds
+}
+
+// Only a claim calls this. To a proof, it's none if it doesn't return.
+fn after_thinking(mind: Mind, senses: Senses) -> Mind? {
+  var after = mind
+  after.tick(senses)
+  after
 }
 
 fn Moth.wanted_velocity(self, wind: Vec2) -> Vec2 {
@@ -79,6 +90,14 @@ fn Moth.search_velocity(self) -> Vec2 {
 // A moth that leaves the air by one edge comes back by the opposite one, with no trail to follow.
 pub fn Moth.stay_in(edit self, air: Camera2d) {
   claim @mind == old @mind or (@mind.search.trail is none and @mind.tank == old @mind.tank)
+  claim @mind.search.usual_gap == old @mind.search.usual_gap
+  claim identical(self, Moth { ..old self, at: @at, mind: @mind })
+
+  // It's left alone until it does leave.
+  spec from_corner = old @at - air.top_left
+  claim if 0 <= from_corner.x <= air.size.x and 0 <= from_corner.y <= air.size.y {
+    identical(self, old self)
+  }
 
   inside = @at - air.top_left
   if 0 <= inside.x <= air.size.x and 0 <= inside.y <= air.size.y { return }

@@ -46,6 +46,9 @@ pub fn Show.new(canvas: HTMLCanvasElement) -> Show {
 fn aspect_of(canvas: HTMLCanvasElement) -> F32 { F32(canvas.width) / F32(max(canvas.height, 1)) }
 
 pub fn Show.obey(edit self, order: Order) {
+  // No order changes a moth, its fuel or what it has learned.
+  claim identical(@world.moths, old @world.moths)
+
   match order {
     :press(uv) => @hand.press(@world, uv)
     :drag(uv) => @hand.drag(edit @world, uv)
@@ -61,10 +64,19 @@ pub fn Show.obey(edit self, order: Order) {
 }
 
 // Starts a new picture, as on a new GPU.
-pub fn Show.repaint(edit self, canvas: HTMLCanvasElement) { @picture = Picture.new(canvas, @world) }
+pub fn Show.repaint(edit self, canvas: HTMLCanvasElement) {
+  claim identical(@world, old @world)
+
+  @picture = Picture.new(canvas, @world)
+}
 
 // Moves on by this many seconds, and draws a frame.
 pub fn Show.play(edit self, canvas: HTMLCanvasElement, seconds: F64) {
+  // Only a tick changes a moth, even if the window has a new shape.
+  claim @world.ticks >= old @world.ticks
+  claim if @world.ticks == old @world.ticks { identical(@world.moths, old @world.moths) }
+  claim world.carries_on(old @world.moths, @world.moths)
+
   if not @picture.fits(canvas) {
     @world.resize(aspect_of(canvas))
     @repaint(canvas)

@@ -27,6 +27,9 @@ pub type World {
   air: Air,
 }
   claim @plumes.size == Scent.all.size and every k, plume in @plumes { Int(plume.scent) == k }
+  // The grate is always there, and no scent has two sources.
+  claim @sources.size > 0 and @sources[0].scent == :violet
+  claim every scent: Scent { @sources.count(source => source.scent == scent) <= 1 }
 
 // `aspect` is the window's width over its height. The breeze starts out blowing from the grate
 // toward the far corner, and the steam has already had time to get there.
@@ -47,6 +50,8 @@ pub fn World.new(aspect: F32, seed: u32, moths: Size = moth_count) -> World {
 }
 
 pub fn World.resize(edit self, aspect: F32) {
+  claim identical(@moths, old @moths)
+
   @view = street.view_for(aspect)
   @wind = Wind.new(@view, @wind.lean, u32.wrap(@ticks))
   @air = Air.new(@view)
@@ -60,27 +65,35 @@ pub fn World.source_near(self, at: Vec2) -> Source? {
 }
 
 pub fn World.move_source(edit self, scent: Scent, to: Vec2) {
+  claim identical(self, World { ..old self, sources: @sources })
+
   for edit source in @sources {
     if source.scent == scent { source.move_to(to, @view) }
   }
 }
 
-// The grate is the first source, and is never taken away.
 fn World.grate(self) -> Source { @sources[0] }
 
-pub fn World.nudge_grate(edit self, by: Vec2) { @move_source(:violet, @grate().goal + by) }
+pub fn World.nudge_grate(edit self, by: Vec2) {
+  claim identical(self, World { ..old self, sources: @sources })
+
+  @move_source(:violet, @grate().goal + by)
+}
 
 pub fn World.rivals(self) -> List<Source> { @sources.filter(source => source.scent != :violet) }
 
 pub fn World.has(self, scent: Scent) -> Bool { @sources.any(source => source.scent == scent) }
 
-// Each scent has one source at most.
 pub fn World.add_source(edit self, scent: Scent, near: Vec2) {
+  claim identical(self, World { ..old self, sources: @sources })
+
   if not @has(scent) { @sources.push(Source.new(scent, near, @view)) }
 }
 
 // Takes a rival's basket down, or hangs it toward the upwind side of the window. The grate stays.
 pub fn World.toggle_rival(edit self, scent: Scent) {
+  claim identical(self, World { ..old self, sources: @sources })
+
   if scent == :violet { return }
   if @has(scent) {
     @sources.retain(source => source.scent != scent)
@@ -108,7 +121,7 @@ pub fn World.time(self) -> F32 { F32(@ticks) * tick_seconds }
 
 pub fn World.tick(edit self) {
   // Whatever a moth is doing, all that reaches it is what it senses, and the wind where it is.
-  claim @moths.size == old @moths.size
+  claim carries_on(old @moths, @moths)
   claim every k, moth in old @moths {
     identical(some(@moths[k]), flown(moth, @senses_of(moth), @wind.at(moth.at), @view))
   }
@@ -131,6 +144,14 @@ pub fn World.tick(edit self) {
   for edit moth in @moths {
     moth.tick(@air.senses_at(moth.at, moth.threshold), @wind.at(moth.at))
     moth.stay_in(bounds)
+  }
+}
+
+// No moth has been lost, or had its account of fuel wiped.
+pub spec fn carries_on(before: [Moth], after: [Moth]) -> Bool {
+  after.size == before.size and every k, moth in before {
+    (was, now) = (moth.mind.tank, after[k].mind.tank)
+    now.drunk >= was.drunk and now.burned >= was.burned
   }
 }
 

@@ -135,8 +135,9 @@ test "whatever the viewer does, the moths stay in the air and keep their rules" 
   set_time_limit(3m)
   var world = World.new(1, 1, moths: 40)
   for meddling in steps {
-    meddle(edit world, meddling)
     before = copy world.moths
+    meddle(edit world, meddling)
+    expect world.moths == before
     world.tick()
     bounds = street.air_around(world.view)
     for k, moth in world.moths {
