@@ -11,6 +11,10 @@ const surge_speed: F32 = 10.5
 const sweep_speed: F32 = 20
 const roam_speed: F32 = 8
 
+// In a tick, a moth makes this share of a turn, and it's pushed about by this share of a gust.
+const agility: F32 = 0.42
+const buffeting: F32 = 0.3
+
 // `velocity` is how it moved in the last tick. It smells a scent that's thicker than `threshold`.
 // `felt_wind` lags the real wind, and `whim` is the angle that it flies at with nothing to follow.
 pub type Moth {
@@ -49,10 +53,17 @@ pub fn Moth.tick(edit self, senses: Senses, wind: Vec2) {
     or @mind.search.trail == old @mind.search.trail
   claim if senses.whiff is not none { @mind.search.width() == 0 }
 
+  // A moth flies the search that it has decided on, and only a gust pushes it off that course.
+  claim identical(@at, old @at + @velocity * tick_seconds)
+  claim if @mind.activity == :searching {
+    wanted = @search_velocity() + (wind - @felt_wind) * buffeting
+    identical(@velocity, (old @velocity).mix(wanted, agility))
+  }
+
   @mind.tick(senses)
   @felt_wind = @felt_wind.mix(wind, 0.03)
   @whim += @dice.between(-0.3, 0.3)
-  @velocity = @velocity.mix(@wanted_velocity(wind), 0.42)
+  @velocity = @velocity.mix(@wanted_velocity(wind), agility)
   @at += @velocity * tick_seconds
 }
 
@@ -63,9 +74,11 @@ fn after_thinking(mind: Mind, senses: Senses) -> Mind? {
   after
 }
 
+spec fn is_moderate(wind: Vec2) -> Bool { wind.x.abs() <= 1000 and wind.y.abs() <= 1000 }
+
 fn Moth.wanted_velocity(self, wind: Vec2) -> Vec2 {
   match @mind.activity {
-    :searching => @search_velocity() + (wind - @felt_wind) * 0.3
+    :searching => @search_velocity() + (wind - @felt_wind) * buffeting
     :sated => wind * 1.1 + direction(@whim) * 5
     :spent => vec2(wind.x * 0.4 + @whim.sin() * 4, 9)
     :drinking => @felt_wind * -0.12
@@ -77,6 +90,16 @@ fn Moth.wanted_velocity(self, wind: Vec2) -> Vec2 {
 // side, and its next sweep turns back into it. The first sweeps after a whiff still gain ground,
 // which makes a zigzag. Later ones slip back, in case the moth has overshot.
 fn Moth.search_velocity(self) -> Vec2 {
+  spec downwind = @felt_wind.normalize_or_zero()
+  spec feels_wind = is_moderate(@felt_wind) and @felt_wind.length_squared() >= 0.01
+  spec side = if @mind.search.side == :left { F32(-1) } else { F32(1) }
+  claim if feels_wind and @mind.search.is_surging() { result.dot(downwind) < -10 }
+
+  // Every sweep crosses the wind at the same speed, so one that lasts longer is wider.
+  claim if feels_wind and @mind.search.sweeps > 0 {
+    (result.cross(downwind) - side * 20).abs() < 0.01
+  }
+
   (search, upwind) = (@mind.search, -@felt_wind.normalize_or_zero())
   sideways = upwind.perpendicular() * (if search.side == :left { -1 } else { 1 })
   if search.trail is none {

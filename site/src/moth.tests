@@ -33,6 +33,44 @@ test "a moth without it crosses the wind, further each time and the other way" (
   }
 }
 
+// The width of each sweep after a last whiff, from one turn in the moth's track to the next.
+fn sweep_widths(usual_gap: search.Gap, side: search.Side) -> List<F32> {
+  var moth = Moth { ..on_the_trail(1), mind: Mind.new(usual_gap, side, 3000, 2000) }
+  _ = fly(edit moth, 30, Senses { whiff: :violet })
+  var turns = List<F32>()
+  while moth.mind.search.trail is not none {
+    (was_at, was_moving) = (moth.at.y, moth.velocity.y)
+    if fly(edit moth, 1, Senses {}).y * was_moving < 0 { turns.push(was_at) }
+  }
+
+  List.filled_by(turns.size - 1, k => (turns[k + 1] - turns[k]).abs())
+}
+
+test "in its track, each sweep is wider than the last, and wider for expecting longer gaps" {
+  (gap, side) = (each(1..=87), each(search.Side.left, search.Side.right))
+  (hasty, patient) = (sweep_widths(gap, side), sweep_widths(gap + 3, side))
+  expect hasty.size == 6 and patient.size == 6
+  for k in 0..6 {
+    expect k == 0 or hasty[k] > hasty[k - 1] + 0.5
+    expect patient[k] > hasty[k] + 0.5
+  }
+}
+
+// At 20 units a second, sweeps of 18, 33 and 48 ticks would cover 12, 22 and 32, less the turns.
+test "a sweep is as wide as its time at full speed" {
+  widths = sweep_widths(40, :left)
+  for k, full in [F32(12), 22, 32] { expect full - 2 < widths[k] < full }
+}
+
+test "a whiff turns the widest sweep upwind within a sixth of a second" (seed: u32) {
+  var moth = on_the_trail(seed)
+  while moth.mind.search.sweeps < 7 { _ = fly(edit moth, 1, Senses {}) }
+  _ = fly(edit moth, 10, Senses {})
+  expect moth.velocity.x < 0 and moth.velocity.y.abs() > 19
+  _ = fly(edit moth, 5, Senses { whiff: :violet })
+  expect moth.velocity.x > 9 and moth.velocity.y.abs() < 6.5
+}
+
 test "a moth that leaves by one edge comes back by the other, without its trail" {
   var moth = on_the_trail(1)
   moth.at = vec2(91, -50)

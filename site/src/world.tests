@@ -96,6 +96,58 @@ test "the zigzags narrow toward the grate" {
   expect first_sweep_width(edit near, 0, 20) < first_sweep_width(edit far, 50, 200) * 0.85
 }
 
+// One leg of a zigzag. It ends this far `downwind` of the source, and this far `aside`.
+data Leg { width: F32, downwind: F32, aside: F32 }
+
+// The legs that moths fly on this source's trail. A leg ends where the track turns back across the
+// breeze, so this measures what the viewer sees, and not what the search meant.
+fn zigzag_legs(edit world: World, source: Source) -> List<Leg> {
+  var legs = List<Leg>(), crossed = List.filled(world.moths.size, F32(0))
+  for _ in 0..30 * ticks_per_second {
+    before = copy world.moths
+    world.tick()
+    along = world.wind.breeze.normalize_or_zero()
+    for k, moth in world.moths {
+      (step, offset) = (along.cross(moth.at - before[k].at), moth.at - source.at)
+      if moth.mind.activity != :searching or moth.mind.search.trail != source.scent {
+        crossed[k] = 0
+      } else if step * crossed[k] < 0 {
+        aside = along.cross(offset).abs()
+        legs.push(Leg { width: crossed[k].abs(), downwind: along.dot(offset), aside })
+        crossed[k] = step
+      } else {
+        crossed[k] += step
+      }
+    }
+  }
+
+  legs
+}
+
+fn mean(values: [F32]) -> F32 {
+  expect values.size > 200
+  values.sum() / F32(values.size)
+}
+
+test "the tracks themselves narrow toward the grate, leg by leg and as a band" {
+  set_time_limit(3m)
+  var world = World.new(1.6, each(u32(1), 2, 3), moths: 600)
+  legs = zigzag_legs(edit world, world.grate())
+  (near, far) = (legs.filter(leg => 0 < leg.downwind < 20), legs.filter(leg => leg.downwind > 50))
+  expect mean(near.map(leg => leg.width)) < mean(far.map(leg => leg.width)) * 0.9
+  expect mean(near.map(leg => leg.aside)) < mean(far.map(leg => leg.aside)) * 0.6
+}
+
+test "the band of tracks narrows toward a rival too" {
+  set_time_limit(3m)
+  var world = World.new(1.6, 1, moths: 600)
+  world.add_source(each(Scent.honeysuckle, Scent.jasmine), vec2(-65, -45))
+  run_for(edit world, 8)
+  legs = zigzag_legs(edit world, world.rivals()[0])
+  (near, far) = (legs.filter(leg => 0 < leg.downwind < 20), legs.filter(leg => leg.downwind > 50))
+  expect mean(near.map(leg => leg.aside)) < mean(far.map(leg => leg.aside)) * 0.6
+}
+
 test "a rival makes no difference to a moth until it has smelled it" {
   rival = each(Scent.honeysuckle, Scent.jasmine)
   var one = World.new(1.6, 1, moths: 300), other = World.new(1.6, 1, moths: 300)
