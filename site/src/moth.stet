@@ -53,6 +53,12 @@ pub fn Moth.tick(edit self, senses: Senses, wind: Vec2) {
     or @mind.search.trail == old @mind.search.trail
   claim if senses.whiff is not none { @mind.search.width() == 0 }
 
+  // It never stops feeling the wind, however old it is and whatever it's doing.
+  claim if is_moderate(old @felt_wind) and is_moderate(wind) {
+    comes_closer(old @felt_wind.x, @felt_wind.x, wind.x)
+      and comes_closer(old @felt_wind.y, @felt_wind.y, wind.y)
+  }
+
   // A moth flies the search that it has decided on, and only a gust pushes it off that course.
   claim identical(@at, old @at + @velocity * tick_seconds)
   claim if @mind.activity == :searching {
@@ -75,6 +81,11 @@ fn after_thinking(mind: Mind, senses: Senses) -> Mind? {
 }
 
 spec fn is_moderate(wind: Vec2) -> Bool { wind.x.abs() <= 1000 and wind.y.abs() <= 1000 }
+
+// A fortieth of the way in each tick is over half of it in a second.
+spec fn comes_closer(from: F32, to: F32, goal: F32) -> Bool {
+  (to - goal).abs() <= (from - goal).abs() * 0.975 + 0.001
+}
 
 fn Moth.wanted_velocity(self, wind: Vec2) -> Vec2 {
   match @mind.activity {

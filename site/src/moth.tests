@@ -2,9 +2,9 @@ const view = street.view_for(1.6)
 const east_wind = vec2(-10, 0)
 
 // How far a moth moves in this many ticks.
-fn fly(edit moth: Moth, ticks: Int, senses: Senses) -> Vec2 {
+fn fly(edit moth: Moth, ticks: Int, senses: Senses, wind: Vec2 = east_wind) -> Vec2 {
   start = moth.at
-  for _ in 0..ticks { moth.tick(senses, east_wind) }
+  for _ in 0..ticks { moth.tick(senses, wind) }
   moth.at - start
 }
 
@@ -69,6 +69,34 @@ test "a whiff turns the widest sweep upwind within a sixth of a second" (seed: u
   expect moth.velocity.x < 0 and moth.velocity.y.abs() > 19
   _ = fly(edit moth, 5, Senses { whiff: :violet })
   expect moth.velocity.x > 9 and moth.velocity.y.abs() < 6.5
+}
+
+// A moth that has lived through this many meals, and is searching again.
+fn after_meals(meals: Int) -> Moth {
+  var moth = on_the_trail(1)
+  for _ in 0..meals {
+    while moth.mind.activity != :sated {
+      _ = fly(edit moth, 1, Senses { whiff: :violet, nectar: :violet })
+    }
+
+    while moth.mind.activity != :searching { _ = fly(edit moth, 1, Senses {}) }
+  }
+
+  moth
+}
+
+test "when the wind turns, a moth of any age surges and sweeps by the new one" {
+  var moth = after_meals(each(0, 1, 40))
+  downwind = direction(F32(each(0..8)) * 0.785)
+  (whiff, wind) = (Senses { whiff: :violet }, downwind * 10)
+  _ = fly(edit moth, 240, whiff, wind: wind)
+  surge = fly(edit moth, 30, whiff, wind: wind)
+  expect surge.dot(downwind).is_near(-10.5, 0.2)
+
+  while moth.mind.search.sweeps < 5 { _ = fly(edit moth, 1, Senses {}, wind: wind) }
+  _ = fly(edit moth, 10, Senses {}, wind: wind)
+  expect moth.velocity.cross(downwind).abs().is_near(20, 0.3)
+  expect moth.velocity.dot(downwind).abs() < 0.3
 }
 
 test "a moth that leaves by one edge comes back by the other, without its trail" {

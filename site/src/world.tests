@@ -148,6 +148,33 @@ test "the band of tracks narrows toward a rival too" {
   expect mean(near.map(leg => leg.aside)) < mean(far.map(leg => leg.aside)) * 0.6
 }
 
+test "after the breeze is turned, old moths surge and sweep by the new one, and find the grate" {
+  set_time_limit(3m)
+  var world = World.new(1.6, 1, moths: 300)
+  run_for(edit world, 40)
+  world.lean_breeze(-1)
+  world.move_source(:violet, vec2(50, -15))
+  run_for(edit world, 15)
+
+  var surges = List<F32>(), sweeps = List<F32>(), fed = Set<Int>()
+  for _ in 0..20 * ticks_per_second {
+    world.tick()
+    along = world.wind.breeze.normalize_or_zero()
+    expect along.x < -0.6
+    for k, moth in world.moths {
+      if moth.mind.activity == :drinking {
+        fed.add(k)
+      } else if moth.mind.search.is_surging() {
+        surges.push(-along.dot(moth.velocity))
+      } else if moth.mind.search.sweeps >= 3 {
+        sweeps.push(along.cross(moth.velocity).abs())
+      }
+    }
+  }
+
+  expect mean(surges) > 8 and mean(sweeps) > 16 and fed.size > 60
+}
+
 test "a rival makes no difference to a moth until it has smelled it" {
   rival = each(Scent.honeysuckle, Scent.jasmine)
   var one = World.new(1.6, 1, moths: 300), other = World.new(1.6, 1, moths: 300)
