@@ -8,8 +8,9 @@ with test_tabs
 
 // In a window of this size, a unit of the street is five pixels. After its first frame the page has
 // had two more, which were worth seven and a half ticks.
-fn open_street() -> BrowserTab {
+fn open_street(wants_less_motion: Bool = false) -> BrowserTab {
   tab = open_blank_tab()
+  tab.set_reduced_motion(wants_less_motion)
   tab.add_gpu()
   tab.resize(800, 500)
   tab.set_frame_rate(8)
@@ -194,6 +195,32 @@ test "the page shows the swarm's own figures, and holds them still while it's pa
   tab.click("Play")
   wait(1s)
   expect tab.texts(css(".tally dd")) != figures
+}
+
+test "someone who asks for less motion gets a still picture, until they touch it" {
+  set_time_limit(4m)
+  tab = open_street(wants_less_motion: true)
+  expect tab.is_visible("Play") and not tab.is_visible("Pause")
+
+  // The picture is whole, with steam in it, though no time has passed since its head start.
+  var twin = World.new(1.6, 1)
+  for _ in 0..head_start_ticks { twin.tick() }
+  steam = some_of(twin.plumes[0].puffs.filter(puff => puff.strength() > 0.9).map(puff => puff.at))
+  expect share_of(tab, steam, is_violet) > 0.7
+  colors = steam.map(at => color_at(tab, at))
+
+  // A pointer that only passes over it isn't a touch.
+  point_at(tab, vec2(0, -70))
+  point_at(tab, vec2(20, -60))
+  skip(tab, 2s)
+  burned = twin.moths.sum(moth => moth.mind.tank.burned).with_commas()
+  expect steam.map(at => color_at(tab, at)) == colors
+  expect tab.texts(css(".ledger dd"))[2] == burned
+
+  tab.set_gpu_drawing(false)
+  tap(tab, vec2(0, -20))
+  wait(1s)
+  expect tab.is_visible("Pause") and tab.texts(css(".ledger dd"))[2] != burned
 }
 
 test "the swarm keeps its fuel and what it has learned through a new window and a new GPU" {
