@@ -30,8 +30,10 @@ pub type Wind {
   down: List<F32>,
   dice: Dice,
 }
+  claim not (@lean.abs() > most_lean)
 
-pub fn Wind.new(view: Camera2d, lean: F32, seed: u32) -> Wind {
+pub fn Wind.new(view: Camera2d, wanted_lean: F32, seed: u32) -> Wind {
+  lean = clamp(wanted_lean, -most_lean, most_lean)
   (air, lattice) = (street.air_around(view), Lattice.new(view, 2))
   var dice = Dice.new(seed), eddies = List<Eddy>()
   for _ in 0..(air.size.x * air.size.y / area_per_eddy).to_int_clamped(0, 999) {

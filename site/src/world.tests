@@ -228,6 +228,15 @@ test "whatever the viewer does, the moths stay in the air and keep their rules" 
   }
 }
 
+test "the breeze rises from the start, however wide the window is" {
+  var world = World.new(each(F32(0), 3.56, 5, 9, 800), 1, moths: 0)
+  expect world.wind.lean.to_degrees().round() <= 72
+  for _ in 0..60 * ticks_per_second {
+    world.tick()
+    expect world.wind.breeze.y < -1
+  }
+}
+
 test "five minutes on, the swarm is still hunting" {
   set_time_limit(3m)
   var world = World.new(1.6, 1, moths: 200)
