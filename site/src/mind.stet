@@ -80,6 +80,22 @@ pub fn Mind.tick(edit self, senses: Senses) {
     senses.whiff is not none and senses.nectar == senses.whiff
   }
 
+  // It lands on any source that it smells and tastes, and stays until it's full. Then it drifts
+  // until it's hungry. It only finds dew on the ground.
+  claim if old @activity == :searching and @activity != :spent {
+    (@activity == :drinking) == (senses.whiff is not none and senses.nectar == senses.whiff)
+  }
+
+  claim if is_at_source {
+    @activity == (if @tank.is_full() { :sated } else { :drinking })
+  }
+
+  claim if old @activity == :sated and @activity != :spent {
+    @activity == (if @tank.carried <= old @appetite { :searching } else { :sated })
+  }
+
+  claim if @activity == :sipping and old @activity != :sipping { senses.is_on_ground }
+
   match @activity {
     :searching => @hunt(senses)
     :drinking => @drink(senses.nectar)

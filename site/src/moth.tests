@@ -99,9 +99,43 @@ test "when the wind turns, a moth of any age surges and sweeps by the new one" {
   expect moth.velocity.dot(downwind).abs() < 0.3
 }
 
+test "a moth with no trail roams across the wind" {
+  var moth = Moth.new(u32(each(0..100)), view)
+  moved = fly(edit moth, 600, Senses {})
+  expect moth.mind.activity == :searching and moved.y.abs() > 60 and moved.y.abs() > moved.x.abs()
+}
+
+test "a full moth drifts downwind, whatever it smells" (seed: u32) {
+  var moth = on_the_trail(seed)
+  while moth.mind.activity != :sated {
+    _ = fly(edit moth, 1, Senses { whiff: :violet, nectar: :violet })
+  }
+
+  var twin = copy moth
+  expect fly(edit moth, 90, Senses { whiff: :violet }).x < -15
+  _ = fly(edit twin, 90, Senses {})
+  expect moth == twin
+}
+
+test "a moth that runs dry falls, and sits still while it sips dew" (seed: u32) {
+  var moth = Moth { ..on_the_trail(seed), mind: Mind.new(10, :left, 0, 2000) }
+  _ = fly(edit moth, 30, Senses {})
+  expect moth.mind.activity == :spent and fly(edit moth, 30, Senses {}).y.is_near(9, 0.1)
+
+  _ = fly(edit moth, 30, Senses { is_on_ground: true })
+  expect fly(edit moth, 60, Senses { is_on_ground: true }).length() < 0.01
+  expect moth.mind.activity == :sipping
+}
+
 test "a moth that leaves by one edge comes back by the other, without its trail" {
   var moth = on_the_trail(1)
-  moth.at = vec2(91, -50)
+  (outside, inside) = each(
+    (vec2(91, -50), vec2(-89, -50)),
+    (vec2(-91, -50), vec2(89, -50)),
+    (vec2(20, -111), vec2(20, 9)),
+    (vec2(20, 11), vec2(20, -109)),
+  )
+  moth.at = outside
   moth.stay_in(street.air_around(view))
-  expect moth.at == vec2(-89, -50) and moth.mind.search.trail is none
+  expect moth.at == inside and moth.mind.search.trail is none
 }

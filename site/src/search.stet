@@ -66,6 +66,9 @@ pub fn Search.sense(edit self, whiff: Scent?) {
   // A moth only follows a scent that it smells now, or was following already.
   claim @trail is none or @trail == whiff or @trail == old @trail
 
+  // The whiffs that the viewer is shown are the ones that it had.
+  claim @whiff() == whiff
+
   // A whiff ends the sweep and starts a surge, so sweeps widen only while the scent is missing.
   claim if whiff is not none { @trail == whiff and @is_surging() and @width() == 0 }
   claim if @width() > old @width() { whiff is none }
