@@ -12,6 +12,14 @@ pub data Following { key scent: Scent, moths: Int }
 pub data Census { ledger: Ledger, following: List<Following>, lean: Int }
 
 pub fn take_of(world: World) -> Census {
+  // The ledger leaves no moth out.
+  claim result.ledger.drunk == world.moths.sum(moth => moth.mind.tank.drunk)
+  claim result.ledger.carried == world.moths.sum(moth => moth.mind.tank.carried)
+  claim result.ledger.drunk == result.ledger.carried + result.ledger.burned
+  claim every entry in result.following {
+    entry.moths == world.moths.count(moth => moth.mind.search.trail == entry.scent)
+  }
+
   Census {
     ledger: ledger_of(world.moths),
     following: Scent.all.filter(scent => world.has(scent)).map(scent => Following {

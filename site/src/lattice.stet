@@ -63,3 +63,19 @@ test "what's put near a place is read back there, and nowhere else" {
   expect lattice.sample(values, vec2(13, -41)).is_near(0.375, 0.001)
   expect lattice.sample(values, each(vec2(21, -40), vec2(13, -52), vec2(9e9, -9e9))) == 0
 }
+
+test "two places have the same nearest point only if they're in the same square" {
+  lattice = Lattice.new(street.view_for(1.6), 1)
+  var seen = Set<Int>()
+  for x in -90..=90 {
+    for y in -110..=10 {
+      at = vec2(F32(x), F32(y))
+      index = lattice.nearest(at) else panic("the lattice covers the air")
+      expect not seen.has(index)
+      expect lattice.nearest(at + 0.49) == index and lattice.nearest(at - 0.49) == index
+      seen.add(index)
+    }
+  }
+
+  expect lattice.nearest(each(vec2(-91, 0), vec2(93, 0), vec2(0, -111), vec2(0, 13))) is none
+}

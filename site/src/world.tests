@@ -228,6 +228,26 @@ test "whatever the viewer does, the moths stay in the air and keep their rules" 
   }
 }
 
+test "a narrower window keeps the breeze, and brings every source back into sight" {
+  var world = World.new(2.4, 1, moths: 0)
+  world.add_source(:jasmine, vec2(100, -60))
+  world.lean_breeze(-0.5)
+  world.resize(1)
+  run_for(edit world, 2)
+  expect world.wind.lean == -0.5 and world.wind.breeze.x < -3
+  expect world.sources.map(source => (source.scent, source.at.map(shading.round)))
+    == [(Scent.violet, vec2(-44, -15)), (Scent.jasmine, vec2(44, -60))]
+}
+
+test "in a wider window, steam is smelled where there was no street before" {
+  var world = World.new(0.5, 1, moths: 0)
+  world.resize(2.4)
+  world.move_source(:violet, vec2(70, -15))
+  run_for(edit world, 4)
+  thick = world.plumes[0].puffs.filter(puff => puff.strength() > 0.9 and puff.at.x > 60)
+  expect thick.size > 100 and thick.all(puff => world.air.senses_at(puff.at, 0.5).whiff == :violet)
+}
+
 test "the breeze rises from the start, however wide the window is" {
   var world = World.new(each(F32(0), 3.56, 5, 9, 800), 1, moths: 0)
   expect world.wind.lean.to_degrees().round() <= 72
