@@ -15,18 +15,53 @@ The toolbar also pauses the street and starts a new exposure, and `?` lists the 
 
 ## The rules
 
-**A moth never steers by a source that it hasn't smelled.** It's proved that a moth starts with no trail, and that after each tick it's following no scent, the one it was following, or the one it has just smelled. It only lands on a source that it smells. That its flight depends on nothing else about a source is only tested: two worlds run side by side with a source moved or added, and each moth has to be identical in both until it picks up that scent. That a whiff comes only from steam or from touching a source is also only tested.
+A proof here covers every input, but says nothing about a call that panics. No rule is checked at run time.
 
-**Its sweeps widen only while the scent is missing, and a fresh whiff ends the sweep.** This is proved, with a sweep's width measured by how long it lasts. So is the rest of the search:
-- A whiff makes a searching moth surge, unless its fuel runs out in that tick.
+### A moth never steers by a source that it hasn't smelled
+
+Proved:
+- In each tick, all that reaches a moth is what it senses, the wind where it is, and the edges of the street. That holds whatever it's doing, and however old it is.
+- If it smells nothing, its senses are the same wherever the sources are. If it does smell something, it's told only which scent, and whether it can drink.
+- It only smells a scent whose source it's touching, or whose steam is in its own square of the air.
+- The wind's next tick doesn't depend on the sources, and moving, hanging or taking down a source changes nothing else.
+- A moth starts with no trail. After each tick it's following no scent, the one it was following, or the one it has just smelled. It only lands on a source that it smells.
+
+Only tested: that a square is one unit wide, that steam comes from its own source, and that thick steam is smelled. Twin worlds, with a source moved or added, test the whole rule from end to end.
+
+The viewer can stir the wind where they like, and the gust key aims at the grate's steam. A moth feels that as it does any wind.
+
+### Its sweeps widen only while the scent is missing, and a fresh whiff ends the sweep
+
+Proved, with a sweep's width measured by how long it lasts:
+- A whiff ends the sweep, and makes a searching moth surge unless its fuel runs out in that tick.
 - Without a whiff, each sweep is longer than the last and goes the other way.
-- Each gap moves the moth's expected gap a quarter of the way toward it, and a moth that expects longer gaps never sweeps narrower. A gap of over three seconds counts as three.
+- Each gap moves the moth's expected gap a quarter of the way toward it. A gap of over three seconds counts as three. What it has learned lasts through meals, falls and the edges of the street.
+- Sweep for sweep, a moth that expects longer gaps never sweeps narrower.
 
-Turning those decisions into flight, upwind or across the wind, is only tested. So is the narrowing of the zigzags near the grate.
+Proved of its flight, in winds of up to 1,000 units a second, where the breeze is about 10:
+- A surge aims into the wind that the moth feels. Every sweep aims across that wind at the same speed, whatever the moth has learned. Both need it to feel a wind of at least 0.1.
+- A searching moth turns toward that aim, and only gusts push it off.
+- The wind that it feels comes closer to the real one in every tick, by over half the difference in a second, apart from rounding.
 
-**Fuel drunk always equals fuel carried plus fuel burned, in whole drops.** This is proved of every moth, and of the totals for the swarm. It's also proved that every tick of powered flight burns fuel, that nothing else does, and that a moth only gains fuel while it's drinking at a source or sipping dew. That the page prints the totals correctly is tested.
+Only tested, by measuring the tracks: that longer sweeps come out wider once the turns are counted, that a whiff turns a moth upwind within a sixth of a second, and that old moths find the grate after the breeze is turned.
 
-Nothing is proved about the wind, the steam or the drawing. The page's tests open it on a GPU, and look in the picture for the street, the grate, the baskets, the steam, the moths, their tracks and the dust. It has only been run on Chromium's software GPU, so its frame rate on a real one hasn't been measured.
+The narrowing toward a source is only tested too. Most of it is in the band that the tracks fill, which is about half as wide near the grate as far downwind. A single leg of a zigzag is only 15 to 25% narrower there, on average, and moths that overshoot sweep wide on the upwind side. For a rival, only the band is tested.
+
+### Fuel drunk always equals fuel carried plus fuel burned, in whole drops
+
+Proved:
+- It holds for every moth, and for the swarm's totals, which leave no moth out.
+- Every tick of searching or drifting burns fuel, and nothing else does. A moth only gains fuel while it's drinking at a source, or sipping dew after it has reached the ground.
+- A searching moth lands on any source that it smells and tastes. It drinks until it's full or the source is gone, and once full it drifts until it's hungry.
+- No order from the viewer changes a moth, and nor does a new shape of window or a new picture. No frame loses a moth, or lowers what it has drunk or burned.
+
+Only tested: that the page prints the totals correctly, and that it keeps the same swarm when the GPU is lost and found.
+
+### The rest
+
+It's proved that the grate is always there, that no scent has two sources, and that the breeze is never set to lean more than 72° from straight up. Nothing else is proved about the wind, the steam or the drawing. How a moth roams, drifts and falls is only tested.
+
+The page's tests open it on a GPU, and look in the picture for the street, the grate, the baskets, the steam, the moths, their tracks and the dust. They also check that a viewer who asks for reduced motion gets a still picture until they touch it. It has only been run on Chromium's software GPU, so its frame rate on a real one hasn't been measured.
 
 ## What the brief left open
 
@@ -45,7 +80,7 @@ It's all in site/src. The world moves on the CPU, 30 ticks a second, and the GPU
 | Files | What's in them |
 |-|-|
 | search, mind, fuel | A moth's rules, in whole numbers, with their claims |
-| moth | Its flight. It's handed its senses and the wind, and can't see anything else |
+| moth | Its flight, with its claims. It's handed its senses and the wind, and can't see anything else |
 | wind, plume, air, source, world | The street's air, and what there is to smell in it |
 | hand, spotlight, census, portrait | What the viewer does, and what they're told |
 | draw/ | The shaders, starting from picture.stet. There are no images |
