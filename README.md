@@ -40,12 +40,12 @@ Proved, with a sweep's width measured by how long it lasts:
 
 Proved of its flight, in winds of up to 1,000 units a second, where the breeze is about 10:
 - A surge aims into the wind that the moth feels. Every sweep aims across that wind at the same speed, whatever the moth has learned. Both need it to feel a wind of at least 0.1.
-- A searching moth turns toward that aim, and only gusts push it off.
+- A searching moth is steered by that aim, and only gusts push it off. How sharply it turns is only tested.
 - The wind that it feels comes closer to the real one in every tick, by over half the difference in a second, apart from rounding.
 
 Only tested, by measuring the tracks: that longer sweeps come out wider once the turns are counted, that a whiff turns a moth upwind within a sixth of a second, and that old moths find the grate after the breeze is turned.
 
-The narrowing toward a source is only tested too. Most of it is in the band that the tracks fill, which is about half as wide near the grate as far downwind. A single leg of a zigzag is only 15 to 25% narrower there, on average, and moths that overshoot sweep wide on the upwind side. For a rival, only the band is tested.
+The narrowing toward a source is only tested too. Most of it is in the band that the tracks fill, which is about half as wide near the grate as far downwind. A single leg of a zigzag is only 10 to 25% narrower there, on average, and moths that overshoot sweep wide on the upwind side. For a rival, only the band is tested.
 
 ### Fuel drunk always equals fuel carried plus fuel burned, in whole drops
 
