@@ -242,6 +242,15 @@ test "the swarm keeps its fuel and what it has learned through a new window and 
   expect tab.texts(css("dd")) == figures
 }
 
+test "a paused exposure is still there after the window grows a little" {
+  set_time_limit(4m)
+  tab = open_street()
+  tab.click("Pause")
+  tab.resize(800, 501)
+  wait(250ms)
+  expect share_of(tab, some_of(twin_so_far().1), is_golden) > 0.6
+}
+
 test "the toolbar hangs a rival and takes it down" {
   set_time_limit(4m)
   tab = open_street()
