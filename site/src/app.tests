@@ -2,6 +2,7 @@ import shading { Vec2, vec2 }
 import test_tabs { BrowserTab, TestColor, css, open_blank_tab, open_tab, wait }
 import ./show { head_start_ticks }
 import ./spotlight { Spotlight }
+import ./street
 import ./world { World }
 
 with test_tabs
@@ -19,11 +20,15 @@ fn open_street(wants_less_motion: Bool = false) -> BrowserTab {
   tab
 }
 
-fn pixel_of(at: Vec2) -> (F64, F64) { (400.0 + F64(at.x) * 5.0, 500.0 + F64(at.y) * 5.0) }
+fn pixel_of(tab: BrowserTab, at: Vec2) -> (F64, F64) {
+  window = tab.bounding_box(css("canvas"))
+  uv = street.uv_of(street.view_for(F32(window.width / window.height)), at)
+  (F64(uv.x) * window.width, F64(uv.y) * window.height)
+}
 
 // The color at a place in the street, as street.stet measures it.
 fn color_at(tab: BrowserTab, at: Vec2) -> TestColor {
-  (x, y) = pixel_of(at)
+  (x, y) = pixel_of(tab, at)
   tab.color_at(css("canvas"), x, y)
 }
 
@@ -101,7 +106,7 @@ test "a browser without WebGPU is told so" {
 }
 
 fn point_at(tab: BrowserTab, at: Vec2) {
-  (x, y) = pixel_of(at)
+  (x, y) = pixel_of(tab, at)
   tab.point_at(css("canvas"), x, y)
 }
 
@@ -249,6 +254,31 @@ test "a paused exposure is still there after the window grows a little" {
   tab.resize(800, 501)
   wait(250ms)
   expect share_of(tab, some_of(twin_so_far().1), is_golden) > 0.6
+}
+
+test "the tracks keep their places in any window, and a paused picture comes back exactly" {
+  set_time_limit(4m)
+  tab = open_street()
+  tab.click("Pause")
+  wait(125ms)
+  surges = twin_so_far().1
+  (all_over, central) = (some_of(surges), some_of(surges.filter(at => at.x < 35)))
+  colors = all_over.map(at => color_at(tab, at))
+  for (width, height, pixel_ratio) in [(1000, 450, 1.0), (400, 250, 2.5), (380, 760, 1.0)] {
+    tab.resize(width, height, pixel_ratio: pixel_ratio)
+    wait(125ms)
+    expect share_of(tab, central, is_golden) > 0.6
+  }
+
+  tab.resize(800, 500)
+  wait(125ms)
+  expect all_over.map(at => color_at(tab, at)) == colors
+
+  // They also last when the moths fly on in a new window.
+  tab.resize(420, 700)
+  tab.click("Play")
+  wait(250ms)
+  expect share_of(tab, central, is_golden) > 0.6
 }
 
 test "the toolbar hangs a rival and takes it down" {

@@ -239,6 +239,16 @@ test "a narrower window keeps the breeze, and brings every source back into sigh
     == [(Scent.violet, vec2(-44, -15)), (Scent.jasmine, vec2(44, -60))]
 }
 
+test "the breeze and a stirred gust blow on through any change of window" {
+  var world = World.new(1.6, 1, moths: 0), calm = copy world
+  world.stir(vec2(0, -50), vec2(0, 8))
+  (breeze, aspect) = (copy world.wind.breeze, each(F32(0.2), 0.5, 1.6, 1.61, 6))
+  world.resize(aspect)
+  calm.resize(aspect)
+  expect world.wind.breeze == breeze
+  expect world.wind.at(vec2(0, -50)).y > calm.wind.at(vec2(0, -50)).y + 5
+}
+
 test "in a wider window, steam is smelled where there was no street before" {
   var world = World.new(0.5, 1, moths: 0)
   world.resize(2.4)
