@@ -63,7 +63,7 @@ pub fn Show.obey(edit self, order: Order) {
   }
 }
 
-// Starts a new picture, as on a new GPU.
+// Starts a new picture, for a new GPU.
 pub fn Show.repaint(edit self, canvas: HTMLCanvasElement) {
   claim identical(@world, old @world)
 
@@ -79,7 +79,7 @@ pub fn Show.play(edit self, canvas: HTMLCanvasElement, seconds: F64) {
 
   if not @picture.fits(canvas) {
     @world.resize(aspect_of(canvas))
-    @repaint(canvas)
+    @picture.resize(canvas, @world.view)
   }
 
   @ticks_due += min(seconds * F64(ticks_per_second), most_ticks_per_frame)

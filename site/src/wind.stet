@@ -56,6 +56,12 @@ pub fn Wind.new(view: Camera2d, wanted_lean: F32, seed: u32) -> Wind {
   wind
 }
 
+// The street gets new eddies to suit its size, but all that the viewer did to the wind lasts.
+pub fn Wind.resize(edit self, view: Camera2d, seed: u32) {
+  self = Wind { ..Wind.new(view, @lean, seed), breeze: @breeze, stirred: @stirred }
+  @chart()
+}
+
 // Most eddies are small. They curl the steam, and the few large ones make the whole plume snake.
 fn Eddy.random(air: Camera2d, edit dice: Dice) -> Eddy {
   radius = 6 + dice.between(0, 1).powi(4) * 24

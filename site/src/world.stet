@@ -53,7 +53,7 @@ pub fn World.resize(edit self, aspect: F32) {
   claim identical(@moths, old @moths)
 
   @view = street.view_for(aspect)
-  @wind = Wind.new(@view, @wind.lean, u32.wrap(@ticks))
+  @wind.resize(@view, u32.wrap(@ticks))
   @air = Air.new(@view)
   for edit source in @sources { source.move_to(source.goal, @view) }
 }

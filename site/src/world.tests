@@ -232,6 +232,7 @@ test "a narrower window keeps the breeze, and brings every source back into sigh
   var world = World.new(2.4, 1, moths: 0)
   world.add_source(:jasmine, vec2(100, -60))
   world.lean_breeze(-0.5)
+  run_for(edit world, 2)
   world.resize(1)
   run_for(edit world, 2)
   expect world.wind.lean == -0.5 and world.wind.breeze.x < -3

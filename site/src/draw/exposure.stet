@@ -1,7 +1,7 @@
 // The long exposure: a plate that gathers the moths' light tick by tick, and slowly forgets it.
 import gpu
 import graphics { Extent, Sampler, Texture }
-import shading { Camera2d, Rgb, Vec2, exp, gray, transparent }
+import shading { Camera2d, Rgb, Vec2, black, exp, gray, transparent }
 import ../street { tick_seconds }
 import ./moths { Sprite }
 
@@ -27,6 +27,18 @@ pub fn Exposure.new(width: Extent, height: Extent, view: Camera2d) -> Exposure {
   }
 }
 
+// Moves the tracks to a plate that suits this window, unless they're on one already.
+pub fn Exposure.fit(edit self, width: Extent, height: Extent, view: Camera2d) {
+  if (@plate.width, @plate.height) == (width, height) and @view == view { return }
+  fitted = Exposure { ..Exposure.new(width, height, view), ticks: @ticks }
+  fitted.plate.redraw(none, (edit pass) => {
+    pass.camera = view
+    pass.fill(pixel => @gathered_at(pixel.position_2d()))
+  })
+
+  self = fitted
+}
+
 pub fn Exposure.clear(edit self) {
   @plate.redraw(transparent, (edit _) => {})
 }
@@ -42,7 +54,12 @@ pub fn Exposure.record(edit self, swarm: gpu.Buffer<Sprite>) {
 }
 
 // Where many tracks cross, the plate is held back, so that it doesn't outshine the steam.
-pub fn Exposure.light_at(self, uv: Vec2) -> Rgb {
-  light = @plate.sample(uv).rgb()
+pub fn Exposure.light_at(self, place: Vec2) -> Rgb {
+  light = @gathered_at(place)
   light / (1 + (light.r + light.g + light.b) * 0.35)
+}
+
+fn Exposure.gathered_at(self, place: Vec2) -> Rgb {
+  uv = street.uv_of(@view, place)
+  if (uv - 0.5).max_abs_component() > 0.5 { black } else { @plate.sample(uv).rgb() }
 }

@@ -20,7 +20,7 @@ import ./wisps
 
 const with_mipmaps = Sampler { repeats: false }
 
-// What's kept on the GPU from frame to frame. It suits one size of canvas.
+// What's kept on the GPU from frame to frame. `town` is as large as the canvas.
 pub type Picture {
   town: Texture,
   exposure: Exposure,
@@ -38,9 +38,16 @@ pub fn Picture.new(canvas: HTMLCanvasElement, world: World) -> Picture {
   }
 }
 
+// The exposure keeps its old plate until the next tick, so a paused picture is never cropped or
+// blurred by the windows that it passes through.
+pub fn Picture.resize(edit self, canvas: HTMLCanvasElement, view: Camera2d) {
+  @town = paint_town(max(canvas.width, 1), max(canvas.height, 1), view)
+}
+
 // Call this after each of the world's ticks, so that the tracks have no gaps at any frame rate.
 pub fn Picture.record(edit self, world: World) {
   @swarm = moths.sprites(world.moths)
+  @exposure.fit(@town.width, @town.height, world.view)
   @exposure.record(@swarm)
 }
 
@@ -130,7 +137,7 @@ fn Picture.draw_scenery(self, edit pass: RenderPass, world: World, lights: Textu
 // The swarm is dimmed while one moth is in the spotlight.
 fn Picture.draw_lights(self, edit pass: RenderPass, world: World, spotlight: Spotlight?, lag: F32) {
   pass.camera = world.view
-  pass.fill(pixel => @exposure.light_at(pixel.uv))
+  pass.fill(pixel => @exposure.light_at(pixel.position_2d()))
   moths.draw_wings(edit pass, @swarm, world.time() - lag, lag)
   if spotlight is not none { pass.fill_with_alpha(:multiply, _ => gray(0.3).opaque()) }
   for weave in @steam { weave.draw(edit pass) }
