@@ -281,6 +281,14 @@ test "the tracks keep their places in any window, and a paused picture comes bac
   expect share_of(tab, central, is_golden) > 0.6
 }
 
+test "the grate is still in sight when a paused window is turned upright" {
+  set_time_limit(4m)
+  tab = open_street(wants_less_motion: true)
+  tab.resize(500, 800)
+  wait(250ms)
+  expect has_grate_at(tab, vec2(-32, -15))
+}
+
 test "the toolbar hangs a rival and takes it down" {
   set_time_limit(4m)
   tab = open_street()
