@@ -228,6 +228,22 @@ test "whatever the viewer does, the moths stay in the air and keep their rules" 
   }
 }
 
+fn has_sources_in_sight(world: World) -> Bool {
+  world.sources.all(source => (street.uv_of(world.view, source.at) - 0.5).max_abs_component() < 0.5)
+}
+
+test "whatever the viewer does, every source is in sight, with or without a tick" (
+  steps: List<(Meddling, Bool)>,
+) {
+  set_time_limit(3m)
+  var world = World.new(1.6, 1, moths: 0)
+  for (meddling, is_paused) in steps {
+    meddle(edit world, meddling)
+    if not is_paused { world.tick() }
+    expect has_sources_in_sight(world)
+  }
+}
+
 test "a narrower window keeps the breeze, and brings every source back into sight" {
   var world = World.new(2.4, 1, moths: 0)
   world.add_source(:jasmine, vec2(100, -60))
