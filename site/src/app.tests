@@ -286,7 +286,9 @@ test "the grate is still in sight when a paused window is turned upright" {
   tab = open_street(wants_less_motion: true)
   tab.resize(500, 800)
   wait(250ms)
-  expect has_grate_at(tab, vec2(-32, -15))
+
+  // No steam has risen from its new place yet, so it's dimmer than `has_grate_at` expects.
+  expect share_of(tab, line_of(vec2(-34.7, -14.3), vec2(-29.3, -14.3)), is_violet) > 0.25
 }
 
 test "the toolbar hangs a rival and takes it down" {

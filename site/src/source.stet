@@ -31,6 +31,12 @@ pub fn Source.move_to(edit self, wanted: Vec2, view: Camera2d) {
   @goal = allowed_place(@scent, wanted, view)
 }
 
+// It doesn't glide back into a new window, since the street may be paused.
+pub fn Source.stay_in(edit self, view: Camera2d) {
+  @at = allowed_place(@scent, @at, view)
+  @move_to(@goal, view)
+}
+
 pub fn Source.tick(edit self) {
   @at = @at.mix(@goal, 0.3)
   @age += tick_seconds

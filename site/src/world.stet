@@ -55,7 +55,7 @@ pub fn World.resize(edit self, aspect: F32) {
   @view = street.view_for(aspect)
   @wind.resize(@view, u32.wrap(@ticks))
   @air = Air.new(@view)
-  for edit source in @sources { source.move_to(source.goal, @view) }
+  for edit source in @sources { source.stay_in(@view) }
 }
 
 pub fn World.source_near(self, at: Vec2) -> Source? {
