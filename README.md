@@ -52,10 +52,10 @@ The narrowing toward a source is only tested too. Most of it is in the band that
 Proved:
 - It holds for every moth, and for the swarm's totals, which leave no moth out.
 - Every tick of searching or drifting burns fuel, and nothing else does. A moth only gains fuel while it's drinking at a source, or sipping dew after it has reached the ground.
-- A searching moth lands on any source that it smells and tastes. It drinks until it's full or the source is gone, and once full it drifts until it's hungry.
+- A searching moth lands on any source that it smells and tastes. It drinks until it's full or is no longer touching the source, and once full it drifts until it's hungry.
 - No order from the viewer changes a moth, and nor does a new shape of window or a new picture. No frame loses a moth, or lowers what it has drunk or burned.
 
-Only tested: that the page prints the totals correctly, and that it keeps the same swarm when the GPU is lost and found.
+Only tested: that a moth usually stays on its source until it's full, that the page prints the totals correctly, and that it keeps the same swarm when the GPU is lost and found.
 
 ### The rest
 
@@ -67,7 +67,7 @@ The page's tests open it on a GPU, and look in the picture for the street, the g
 
 - A moth gives up after seven empty sweeps, and roams across the wind until its next whiff.
 - It follows whichever scent it smelled last, so a rival's plume can steal it from the violet.
-- It drinks until it's full, and then ignores every smell and drifts downwind until it's hungry.
+- It creeps upwind as it drinks, and in about one meal in twenty it slips off and has to search again. Once full, it ignores every smell and drifts downwind until it's hungry.
 - If it runs dry it falls to the wet street, and sips dew until it can fly. No moth dies.
 - The fuel that it starts with counts as drunk.
 - If it leaves by one edge it comes back by the opposite one, without its trail.

@@ -196,6 +196,22 @@ test "a rival feeds moths while it hangs, and is forgotten once it's taken down"
   expect world.moths.all(moth => moth.mind.search.trail != :honeysuckle)
 }
 
+// A drinking moth creeps upwind, so one that lands near the far side can slip off.
+test "nine meals in ten go on until the moth is full" {
+  var world = World.new(1.6, each(u32(1), 2), moths: 300), meals = List<Bool>()
+  for _ in 0..30 * ticks_per_second {
+    before = copy world.moths
+    world.tick()
+    for k, moth in world.moths {
+      if before[k].mind.activity == :drinking and moth.mind.activity != :drinking {
+        meals.push(moth.mind.tank.is_full())
+      }
+    }
+  }
+
+  expect meals.size > 100 and meals.count(is_full => is_full) * 10 >= meals.size * 9
+}
+
 type Meddling = stir(i8, i8, i8, i8) | move(Scent, i8, i8) | toggle(Scent) | gust | resize(u8)
 
 fn meddle(edit world: World, meddling: Meddling) {
