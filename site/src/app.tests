@@ -7,13 +7,12 @@ import ./world { World }
 
 with test_tabs
 
-// In a window of this size, a unit of the street is five pixels. After its first frame the page has
-// had two more, which were worth seven and a half ticks.
-fn open_street(wants_less_motion: Bool = false) -> BrowserTab {
+// After its first frame the page has had two more, which were worth seven and a half ticks.
+fn open_street(wants_less_motion: Bool = false, width: Int = 800, height: Int = 500) -> BrowserTab {
   tab = open_blank_tab()
   tab.set_reduced_motion(wants_less_motion)
   tab.add_gpu()
-  tab.resize(800, 500)
+  tab.resize(width, height)
   tab.set_frame_rate(8)
   tab.visit("/")
   wait(260ms)
@@ -381,4 +380,12 @@ test "on a phone the controls fit, and the street is drawn to the new shape" {
 
   // The window is now 76 units wide, with a lamp just right of its middle.
   expect tab.color_at(css("canvas"), 184.7, 523.4).r > 220
+}
+
+test "on a phone that's held sideways, a finger can drag the grate" {
+  set_time_limit(4m)
+  tab = open_street(width: 667, height: 375)
+  drag(tab, vec2(-58.7, -15), vec2(-20, -15))
+  skip(tab, 1s)
+  expect has_grate_at(tab, vec2(-20, -15))
 }
