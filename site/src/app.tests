@@ -1,5 +1,5 @@
 import shading { Vec2, vec2 }
-import test_tabs { BrowserTab, TestColor, css, open_blank_tab, open_tab, wait }
+import test_tabs { BoundingBox, BrowserTab, TestColor, css, open_blank_tab, open_tab, wait }
 import ./show { head_start_ticks }
 import ./spotlight { Spotlight }
 import ./street
@@ -388,4 +388,46 @@ test "on a phone that's held sideways, a finger can drag the grate" {
   drag(tab, vec2(-58.7, -15), vec2(-20, -15))
   skip(tab, 1s)
   expect has_grate_at(tab, vec2(-20, -15))
+}
+
+fn overlaps(one: BoundingBox, other: BoundingBox) -> Bool {
+  one.x < other.x + other.width
+    and other.x < one.x + one.width
+    and one.y < other.y + other.height
+    and other.y < one.y + one.height
+}
+
+// Where the grate would be, if the page had been opened in a window of this size.
+fn first_grate(tab: BrowserTab, width: Int, height: Int) -> BoundingBox {
+  at = World.new(F32(width) / F32(height), 1, moths: 0).sources[0].at
+  ((left, top), (right, bottom)) = (pixel_of(tab, at - vec2(5, 2)), pixel_of(tab, at + vec2(5, 2)))
+  BoundingBox { x: left, y: top, width: right - left, height: bottom - top }
+}
+
+test "in any window, the words and controls keep clear of each other and of the grate" {
+  set_time_limit(4m)
+  tab = open_street()
+  tab.set_gpu_drawing(false)
+  for key in ["h", "j", "f", "p"] { tab.press(key) }
+  wait(125ms)
+
+  var clashes = List<Text>()
+  for width in [320, 360, 480, 568, 640, 641, 667, 844, 1000, 1001, 1440] {
+    for height in [320, 375, 430, 480, 481, 568, 900] {
+      if max(width, height) < 568 { continue }
+      tab.resize(width, height)
+      var boxes: List<(Str, BoundingBox)> = [("grate", first_grate(tab, width, height))]
+      for name in ["header", ".tally", ".moth", ".toolbar"] {
+        box = tab.bounding_box(css(name))
+        expect 0.0 <= box.x <= F64(width) - box.width and 0.0 <= box.y <= F64(height) - box.height
+        for (other, its_box) in boxes {
+          if overlaps(box, its_box) { clashes.push("{name} and {other} at {width}x{height}") }
+        }
+
+        boxes.push((name, box))
+      }
+    }
+  }
+
+  expect clashes == []
 }
