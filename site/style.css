@@ -69,7 +69,7 @@ dialog p { color: inherit; }
 dialog h2 { font-style: italic; font-weight: 400; }
 
 /* The figures move up out of the toolbar's way. */
-@media (max-width: 1000px) {
+@media (max-width: 1000px), (max-height: 480px) {
   .tally { top: 1rem; bottom: auto; }
 }
 
@@ -80,9 +80,21 @@ dialog h2 { font-style: italic; font-weight: 400; }
   header p, aside { font-size: 0.72rem; }
   .tally { width: 10.5rem; padding: 0; background: none; }
   .moth { top: 7.5rem; }
+}
+
+@media (max-width: 400px) {
+  .moth { top: 10rem; }
+}
+
+@media (max-width: 640px), (max-height: 480px) {
   .toolbar { bottom: 0.5rem; gap: 0; }
   .toolbar .rival { padding-inline: 0.6rem; }
   .rival span { position: absolute; width: 1px; height: 1px; overflow: hidden; clip-path: inset(50%); }
   .breeze { padding: 0 0.2rem; }
   .breeze input { width: 4rem; }
+}
+
+/* In a short window the toolbar fills most of the road, so it leaves the grate's side free. */
+@media (max-height: 480px) {
+  .toolbar { left: auto; right: 0.5rem; translate: none; }
 }
