@@ -146,6 +146,29 @@ test "the grate can be dragged, and stays there when the GPU is lost and found" 
   expect has_grate_at(tab, vec2(30, -8)) and color_at(tab, vec2(67, -41.5)).r > 220
 }
 
+fn touch(tab: BrowserTab, at: Vec2, finger: Int) {
+  (x, y) = pixel_of(tab, at)
+  tab.finger_down(css("canvas"), x, y, finger: finger)
+}
+
+fn slide(tab: BrowserTab, to: Vec2, finger: Int) {
+  (x, y) = pixel_of(tab, to)
+  tab.finger_move(css("canvas"), x, y, finger: finger)
+}
+
+test "a second finger that brushes the screen doesn't drop the grate" {
+  set_time_limit(4m)
+  tab = open_street()
+  touch(tab, vec2(-52.8, -15), 1)
+  slide(tab, vec2(-40, -18), 1)
+  touch(tab, vec2(60, -60), 2)
+  tab.finger_up(finger: 2)
+  slide(tab, vec2(30, -18), 1)
+  tab.finger_up()
+  skip(tab, 1s)
+  expect has_grate_at(tab, vec2(30, -18))
+}
+
 test "a drag through the sky kicks up dust along its path" {
   set_time_limit(4m)
   tab = open_street()
