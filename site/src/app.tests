@@ -169,6 +169,35 @@ test "a second finger that brushes the screen doesn't drop the grate" {
   expect has_grate_at(tab, vec2(30, -18))
 }
 
+test "whatever other fingers do, a drag belongs to the finger that began it" {
+  set_time_limit(4m)
+  tab = open_street()
+  var grate = vec2(-52.8, -15)
+  for (lands_on_grate, slides, lifts_first) in [
+    (false, true, true),
+    (true, true, false),
+    (false, false, false),
+    (true, false, true),
+  ] {
+    tab.set_gpu_drawing(false)
+    touch(tab, grate, 1)
+    touch(tab, if lands_on_grate { grate + vec2(3, -2) } else { vec2(60, -60) }, 2)
+    if slides { slide(tab, vec2(-60, -60), 2) }
+    if lifts_first { tab.finger_up(finger: 2) }
+    grate = vec2(grate.x + 25, -18)
+    slide(tab, grate, 1)
+    tab.finger_up()
+    if not lifts_first {
+      if slides { slide(tab, vec2(-20, -50), 2) }
+      tab.finger_up(finger: 2)
+    }
+
+    skip(tab, 750ms)
+    expect has_grate_at(tab, grate)
+    expect tab.value("Breeze") == "60" and tab.count(css("[aria-pressed=true]")) == 0
+  }
+}
+
 test "a drag through the sky kicks up dust along its path" {
   set_time_limit(4m)
   tab = open_street()
