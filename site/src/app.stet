@@ -25,14 +25,31 @@ view Page() {
 view Street() {
   var pointers = gestures.Pointers.new()
 
+  // The first pointer that goes down is the viewer's hand until it's lifted. Others do nothing.
+  var hand_id: Int? = none
+
   fn press(event: PointerEvent) {
     if event.button != 0 { return }
     @pointers.press(event)
+    if @pointers.count() > 1 { return }
+    @hand_id = event.id
     stage.order(:press(uv_of(event)))
   }
 
-  fn lift(event: PointerEvent) {
+  fn move(event: PointerEvent) {
+    if @pointers.move(event) is not none and @hand_id == event.id {
+      stage.order(:drag(uv_of(event)))
+    }
+  }
+
+  fn let_go(event: PointerEvent) {
+    if @hand_id != event.id { return }
+    @hand_id = none
     stage.order(:release)
+  }
+
+  fn lift(event: PointerEvent) {
+    let_go(event)
     if @pointers.lift(event) { stage.order(:tap(uv_of(event))) }
   }
 
@@ -41,13 +58,11 @@ view Street() {
     aria-label="A street at night. Violet steam rises from a grate, and the tracks of moths zigzag toward it."
     on.mount={stage.use_canvas(element)}
     on.pointerdown={press(event)}
-    on.pointermove={
-      if @pointers.move(event)?.pointer_count == 1 { stage.order(:drag(uv_of(event))) }
-    }
+    on.pointermove={move(event)}
     on.pointerup={lift(event)}
     on.pointercancel={
+      let_go(event)
       @pointers.cancel(event)
-      stage.order(:release)
     }
   ></canvas>
 }
