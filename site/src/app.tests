@@ -418,6 +418,19 @@ test "the keys move the grate, hang a rival, send a gust and open the help" {
   expect not tab.is_visible("Send a gust through the steam")
 }
 
+fn hold(tab: BrowserTab, key: Str, repeats: Int) {
+  tab.key_down(key)
+  for _ in 0..repeats { tab.key_repeat(key) }
+  tab.key_up(key)
+}
+
+test "a slow press of P pauses the street" {
+  set_time_limit(4m)
+  tab = open_street()
+  hold(tab, "p", 1)
+  expect tab.is_visible("Play")
+}
+
 test "on a phone the controls fit, and the street is drawn to the new shape" {
   set_time_limit(4m)
   tab = open_street()
