@@ -424,11 +424,23 @@ fn hold(tab: BrowserTab, key: Str, repeats: Int) {
   tab.key_up(key)
 }
 
-test "a slow press of P pauses the street" {
+test "however long a key is held, it switches once, while an arrow goes on moving the grate" {
   set_time_limit(4m)
   tab = open_street()
-  hold(tab, "p", 1)
-  expect tab.is_visible("Play")
+  tab.set_gpu_drawing(false)
+  for repeats in 1..=4 {
+    for key in ["h", "j", "f", "p"] { hold(tab, key, repeats) }
+    wait(125ms)
+    expect tab.count(css("[aria-pressed=true]")) == 3 and tab.is_visible("Play")
+
+    for key in ["p", "h", "j", "f"] { hold(tab, key, repeats) }
+    wait(125ms)
+    expect tab.count(css("[aria-pressed=true]")) == 0 and tab.is_visible("Pause")
+  }
+
+  hold(tab, "right", 3)
+  skip(tab, 1s)
+  expect has_grate_at(tab, vec2(-20.8, -15))
 }
 
 test "on a phone the controls fit, and the street is drawn to the new shape" {
