@@ -26,11 +26,17 @@ pub fn open() { @is_open = true }
 
 pub fn hear(key: KeyEvent) {
   chosen = @listener.press(key, commands) else return
+  if key.repeat and is_switch(chosen) { return }
   match chosen {
     :order(order) => stage.order(order)
     :pause => stage.toggle_pause()
     :help => open()
   }
+}
+
+// A switch would flicker if its key were allowed to repeat.
+fn is_switch(chosen: Action) -> Bool {
+  chosen is :pause | :order(:toggle_rival(_) | :toggle_spotlight)
 }
 
 pub view Help() {
