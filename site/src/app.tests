@@ -418,6 +418,21 @@ test "the keys move the grate, hang a rival, send a gust and open the help" {
   expect not tab.is_visible("Send a gust through the steam")
 }
 
+test "the help opens at its top, however short the window is" {
+  set_time_limit(4m)
+  tab = open_street()
+  tab.set_gpu_drawing(false)
+  for height in [320, 500, 650, 1000] {
+    tab.resize(800, height)
+    tab.press("?")
+    wait(500ms)
+    expect tab.bounding_box(css("dialog h2")).y >= tab.bounding_box(css("dialog")).y
+    tab.press("escape")
+    wait(500ms)
+    expect tab.count(css("dialog")) == 0
+  }
+}
+
 fn hold(tab: BrowserTab, key: Str, repeats: Int) {
   tab.key_down(key)
   for _ in 0..repeats { tab.key_repeat(key) }
