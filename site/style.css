@@ -66,7 +66,7 @@ aside dd { font-variant-numeric: tabular-nums; }
 
 dialog { font-size: 0.9rem; color: var(--ink); background: #121024; }
 dialog p { color: inherit; }
-dialog h2 { font-style: italic; font-weight: 400; }
+dialog h2 { font-style: italic; font-weight: 400; outline: none; }
 
 /* The figures move up out of the toolbar's way. */
 @media (max-width: 1000px), (max-height: 480px) {

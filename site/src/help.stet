@@ -42,7 +42,8 @@ fn is_switch(chosen: Action) -> Bool {
 pub view Help() {
   if @is_open {
     <dialog.Dialog aria-label="How the moths search" on.close={@is_open = false}>
-      <h2>"How the moths search"</h2>
+      // The focus would otherwise start at the button, and scroll these words out of sight.
+      <h2 tabindex="-1" autofocus>"How the moths search"</h2>
       <p>
         "A moth can't see where a smell comes from. At each whiff it surges upwind, and its track turns gold. "
         "When it loses the scent it sweeps from side to side, wider each time, until the next whiff."
