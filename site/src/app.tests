@@ -418,6 +418,22 @@ test "the keys move the grate, hang a rival, send a gust and open the help" {
   expect not tab.is_visible("Send a gust through the steam")
 }
 
+test "the keys move the grate up the road, and the newest basket through the air" {
+  set_time_limit(4m)
+  tab = open_street()
+  tab.set_gpu_drawing(false)
+  for key in ["down", "down", "up", "right", "right", "right"] { tab.press("shift+{key}") }
+  for key in ["down", "down", "up", "h", "j"] { tab.press(key) }
+  for key in ["up", "up", "up", "up", "down", "left", "right", "right"] { tab.press("shift+{key}") }
+  skip(tab, 1s)
+  expect has_grate_at(tab, vec2(-52.8, -11))
+
+  // They were hung at (-64, -56) and (8, -33).
+  flowers = line_of(vec2(-3, 0), vec2(3, 0))
+  expect share_of(tab, flowers.map(at => vec2(-64, -56) + at), is_golden) > 0.3
+  expect share_of(tab, flowers.map(at => vec2(16, -57) + at), is_green) > 0.3
+}
+
 test "the help opens at its top, however short the window is" {
   set_time_limit(4m)
   tab = open_street()
