@@ -418,7 +418,7 @@ test "the keys move the grate, hang a rival, send a gust and open the help" {
   expect not tab.is_visible("Send a gust through the steam")
 }
 
-test "the keys move the grate up the road, and the newest basket through the air" {
+test "the keys move the grate across the road, and the newest basket through the air" {
   set_time_limit(4m)
   tab = open_street()
   tab.set_gpu_drawing(false)

@@ -8,10 +8,20 @@ import ./stage
 type Action = order(Order) | pause | help
 
 const commands: List<Command<Action>> = [
-  Command { id: :order(:nudge(vec2(-8, 0))), label: "Move the grate left", keys: "left" },
-  Command { id: :order(:nudge(vec2(8, 0))), label: "Move the grate right", keys: "right" },
+  Command { id: :order(:nudge_grate(vec2(-8, 0))), label: "Move the grate left", keys: "left" },
+  Command { id: :order(:nudge_grate(vec2(8, 0))), label: "Move it right", keys: "right" },
+  Command { id: :order(:nudge_grate(vec2(0, -4))), label: "Move it up", keys: "up" },
+  Command { id: :order(:nudge_grate(vec2(0, 4))), label: "Move it down", keys: "down" },
   Command { id: :order(:toggle_rival(:honeysuckle)), label: "Honeysuckle", keys: "h" },
   Command { id: :order(:toggle_rival(:jasmine)), label: "Jasmine", keys: "j" },
+  Command {
+    id: :order(:nudge_basket(vec2(-8, 0))),
+    label: "Move the newest basket left",
+    keys: "shift+left",
+  },
+  Command { id: :order(:nudge_basket(vec2(8, 0))), label: "Move it right", keys: "shift+right" },
+  Command { id: :order(:nudge_basket(vec2(0, -8))), label: "Move it up", keys: "shift+up" },
+  Command { id: :order(:nudge_basket(vec2(0, 8))), label: "Move it down", keys: "shift+down" },
   Command { id: :order(:gust), label: "Send a gust through the steam", keys: "g" },
   Command { id: :order(:toggle_spotlight), label: "Follow a moth", keys: "f" },
   Command { id: :order(:new_exposure), label: "Start a new exposure", keys: "e" },

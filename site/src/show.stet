@@ -20,7 +20,8 @@ pub type Order =
   | drag(Vec2)
   | release
   | tap(Vec2)
-  | nudge(by: Vec2)
+  | nudge_grate(by: Vec2)
+  | nudge_basket(by: Vec2)
   | gust
   | toggle_rival(Scent)
   | lean(degrees: Int)
@@ -54,7 +55,8 @@ pub fn Show.obey(edit self, order: Order) {
     :drag(uv) => @hand.drag(edit @world, uv)
     :release => @hand.release(edit @world)
     :tap(uv) => hand.tap(edit @world, uv)
-    :nudge(by) => @world.nudge_grate(by)
+    :nudge_grate(by) => @world.nudge_grate(by)
+    :nudge_basket(by) => @world.nudge_basket(by)
     :gust => @world.gust()
     :toggle_rival(scent) => @world.toggle_rival(scent)
     :lean(degrees) => @world.lean_breeze(F32(degrees).to_radians())

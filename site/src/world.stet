@@ -80,6 +80,13 @@ pub fn World.nudge_grate(edit self, by: Vec2) {
   @move_source(:violet, @grate().goal + by)
 }
 
+// Moves the basket that was hung last, if there is one.
+pub fn World.nudge_basket(edit self, by: Vec2) {
+  claim identical(self, World { ..old self, sources: @sources })
+
+  if @rivals().last() is some(newest) { @move_source(newest.scent, newest.goal + by) }
+}
+
 pub fn World.rivals(self) -> List<Source> { @sources.filter(source => source.scent != :violet) }
 
 pub fn World.has(self, scent: Scent) -> Bool { @sources.any(source => source.scent == scent) }
