@@ -42,3 +42,9 @@ test "taps in the air hang each rival in turn, and then call the nearest" {
   expect world.rivals().map(rival => (rival.scent, rival.goal))
     == [(Scent.honeysuckle, vec2(-50, -50)), (Scent.jasmine, vec2(75, -50))]
 }
+
+test "a double tap near the top of the window hangs one basket" {
+  var world = empty_street()
+  for _ in 0..2 { tap(edit world, vec2(0.5, 0.02)) }
+  expect world.rivals().size == 1
+}
