@@ -1,4 +1,5 @@
 import shading { vec2 }
+import ./source
 
 // The window is 200 wide and 100 high, and the grate starts at (-66, -15).
 fn empty_street() -> World { World.new(2, 1, moths: 0) }
@@ -47,4 +48,17 @@ test "a double tap near the top of the window hangs one basket" {
   var world = empty_street()
   for _ in 0..2 { tap(edit world, vec2(0.5, 0.02)) }
   expect world.rivals().size == 1
+}
+
+test "no tap hangs a basket on top of another source" (taps: List<(u8, u8)>) {
+  var world = empty_street()
+  for (x, y) in taps {
+    for _ in 0..2 {
+      before = copy world.sources
+      tap(edit world, vec2(F32(x), F32(y)) / 255)
+      for hung in world.sources[before.size..] {
+        expect before.all(other => (other.at - hung.at).length() > source.reach)
+      }
+    }
+  }
 }
