@@ -2,6 +2,7 @@
 // stirs the air. Places are given as a `uv` in the window.
 import shading { Vec2 }
 import ./scent { Scent }
+import ./source
 import ./street
 import ./world { World }
 
@@ -47,7 +48,9 @@ pub fn tap(edit world: World, uv: Vec2) {
   if at.y > street.doorstep_y {
     world.move_source(:violet, at)
   } else if Scent.all.first_where(scent => not world.has(scent)) is some(missing) {
-    world.add_source(missing, at)
+    // Near an edge, the basket would hang some way from the tap, where there may be one already.
+    place = source.allowed_place(missing, at, world.view)
+    if world.source_near(place) is none { world.add_source(missing, place) }
   } else if world.rivals().min_by(rival => (rival.at - at).length()) is some(nearest) {
     world.move_source(nearest.scent, at)
   }

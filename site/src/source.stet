@@ -16,7 +16,7 @@ pub fn Source.new(scent: Scent, near: Vec2, view: Camera2d) -> Source {
 }
 
 // Every source stays in sight. The grate stays in the road, and a basket stays above it.
-fn allowed_place(scent: Scent, wanted: Vec2, view: Camera2d) -> Vec2 {
+pub fn allowed_place(scent: Scent, wanted: Vec2, view: Camera2d) -> Vec2 {
   (top, bottom) = if scent == :violet {
     (curb_y + 3, F32(-4))
   } else {
