@@ -308,3 +308,25 @@ test "five minutes on, the swarm is still hunting" {
   expect world.moths.count(moth => moth.mind.activity is :spent | :sipping) < 20
   expect world.moths.all(moth => moth.mind.tank.drunk > 3000)
 }
+
+// The street as it would be after running this long. Adding up a source's age stops at 2^20.
+fn left_on_for(days: Int) -> World {
+  var world = World.new(1.6, 1, moths: 0)
+  world.ticks = days * 24 * 60 * 60 * ticks_per_second
+  world.sources[0].age = min(F32(world.ticks) * tick_seconds + 8, 1_048_576)
+  world
+}
+
+// How many times the middle thread of the steam thickens from a gap into a wisp.
+fn breaths_in(steam: Plume) -> Int {
+  is_thick = steam.puffs.chunks(plume.thread_count).map(row => row[6].breath > 0.5)
+  List
+    .filled_by(is_thick.size - 1, k => is_thick[k + 1] and not is_thick[k])
+    .count(begins => begins)
+}
+
+test "after two weeks on a screen, the steam still comes in breaths" {
+  var world = left_on_for(14)
+  run_for(edit world, 15)
+  expect breaths_in(world.plumes[0]) >= 3
+}
