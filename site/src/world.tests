@@ -330,3 +330,14 @@ test "after two weeks on a screen, the steam still comes in breaths" {
   run_for(edit world, 15)
   expect breaths_in(world.plumes[0]) >= 3
 }
+
+test "however long the street has run, its clock keeps pace and its steam breathes" {
+  var world = left_on_for(each(0, 1, 4, 7, 30, 365, 10_000))
+  for _ in 0..15 * ticks_per_second {
+    before = world.time()
+    world.tick()
+    expect (world.time() - before).is_near(tick_seconds, 0.008)
+  }
+
+  expect 3 <= breaths_in(world.plumes[0]) <= 12
+}
