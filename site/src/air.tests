@@ -9,7 +9,7 @@ fn air_from(take mouth: Source) -> (Air, Plume) {
   for _ in 0..180 {
     mouth.tick()
     steam.drift(wind)
-    steam.breathe(mouth, wind)
+    steam.breathe(mouth, wind, mouth.age)
     air.gather([steam], [mouth])
   }
 

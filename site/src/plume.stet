@@ -41,9 +41,9 @@ pub fn Plume.drift(edit self, wind: Wind) {
 }
 
 // Adds a row of puffs across the mouth of the source.
-pub fn Plume.breathe(edit self, from: Source, wind: Wind) {
+pub fn Plume.breathe(edit self, from: Source, wind: Wind, time: F32) {
   crosswind = wind.breeze.normalize_or_zero().perpendicular()
-  (time, seed) = (from.age, F32(Int(@scent)) * 40)
+  seed = F32(Int(@scent)) * 40
   for thread in 0..thread_count {
     side = F32(thread) / F32(thread_count - 1) * 2 - 1
     pulse = noise(vec2(time * 2, seed + side * 1.5))
@@ -53,7 +53,7 @@ pub fn Plume.breathe(edit self, from: Source, wind: Wind) {
       stray: crosswind * (side * 1.5 + waver * 2.2),
       velocity: Vec2.zero(),
       age: 0,
-      breath: pulse * smoothstep(0.1, 0.6, time),
+      breath: pulse * smoothstep(0.1, 0.6, from.age),
     })
   }
 }

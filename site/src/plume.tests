@@ -8,7 +8,7 @@ fn steam_for(edit plume: Plume, seconds: Int, has_source: Bool) {
     wind.tick(0)
     grate.tick()
     plume.drift(wind)
-    if has_source { plume.breathe(grate, wind) }
+    if has_source { plume.breathe(grate, wind, grate.age) }
   }
 }
 

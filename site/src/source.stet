@@ -7,7 +7,8 @@ import ./street { curb_y, tick_seconds }
 // A moth that's this near can drink.
 pub const reach: F32 = 4.4
 
-// It glides toward `goal`, which is where the viewer last put it. `age` is in seconds.
+// It glides toward `goal`, which is where the viewer last put it. `age` is in seconds, and is only
+// good for fading in, since it stops growing after some days.
 pub data Source { scent: Scent, at: Vec2, goal: Vec2, age: F32 = 0 }
 
 pub fn Source.new(scent: Scent, near: Vec2, view: Camera2d) -> Source {

@@ -12,6 +12,8 @@ import ./wind { Wind }
 
 pub const moth_count = 3000
 
+const ticks_per_day = 24 * 60 * 60 * ticks_per_second
+
 // A pointer that's this near a source picks it up.
 const grab_distance: F32 = 7
 
@@ -124,7 +126,8 @@ pub fn World.gust(edit self) {
   for k in -2..=2 { @stir(middle + stroke * F32(k), stroke) }
 }
 
-pub fn World.time(self) -> F32 { F32(@ticks) * tick_seconds }
+// In seconds. It starts again each day, before an F32 grows too coarse to count ticks.
+pub fn World.time(self) -> F32 { F32(@ticks % ticks_per_day) * tick_seconds }
 
 pub fn World.tick(edit self) {
   // Whatever a moth is doing, all that reaches it is what it senses, and the wind where it is.
@@ -189,6 +192,6 @@ fn World.blow(edit self) {
   for edit plume in @plumes { plume.drift(@wind) }
   for edit source in @sources {
     source.tick()
-    @plumes[Int(source.scent)].breathe(source, @wind)
+    @plumes[Int(source.scent)].breathe(source, @wind, @time())
   }
 }

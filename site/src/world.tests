@@ -312,7 +312,7 @@ test "five minutes on, the swarm is still hunting" {
 // The street as it would be after running this long. Adding up a source's age stops at 2^20.
 fn left_on_for(days: Int) -> World {
   var world = World.new(1.6, 1, moths: 0)
-  world.ticks = days * 24 * 60 * 60 * ticks_per_second
+  world.ticks = days * ticks_per_day
   world.sources[0].age = min(F32(world.ticks) * tick_seconds + 8, 1_048_576)
   world
 }
