@@ -9,7 +9,7 @@ import ./street { tick_seconds, ticks_per_second }
 import ./world { World }
 
 // A hidden tab gets no frames, and a slow one gets few, so a frame only catches up by this much.
-const most_ticks_per_frame = 4.0
+const most_ticks_per_frame = 4
 
 // The shutter opens this long before the first frame, so that it already has tracks.
 pub const head_start_ticks = 5 * ticks_per_second
@@ -79,18 +79,43 @@ pub fn Show.play(edit self, canvas: HTMLCanvasElement, seconds: F64) {
   claim if @world.ticks == old @world.ticks { identical(@world.moths, old @world.moths) }
   claim world.carries_on(old @world.moths, @world.moths)
 
+  // Only the time that has passed decides how many ticks there are, early or late in a run.
+  claim identical((@world.ticks - old @world.ticks, @ticks_due), ticks_in(seconds, old @ticks_due))
+
   if not @picture.fits(canvas) {
     @world.resize(aspect_of(canvas))
     @picture.resize(canvas, @world.view)
   }
 
-  @ticks_due += min(seconds * F64(ticks_per_second), most_ticks_per_frame)
-  while @ticks_due >= 1.0 {
+  (whole_ticks, left_over) = ticks_in(seconds, @ticks_due)
+  for done in 0..whole_ticks {
+    invariant @world.ticks == old @world.ticks + done
+
     @tick()
-    @ticks_due -= 1.0
   }
 
+  @ticks_due = left_over
   @picture.draw(canvas, @world, @spotlight, lag: F32(1.0 - @ticks_due) * tick_seconds)
+}
+
+// The whole ticks that a frame has time for, and the part of a tick that's left for the next.
+fn ticks_in(seconds: F64, left_over: F64) -> (Int, F64) {
+  due = left_over + min(seconds * F64(ticks_per_second), F64(most_ticks_per_frame))
+  whole = due.to_int_clamped(0, most_ticks_per_frame)
+  (whole, due - F64(whole))
+}
+
+test "a minute has 1,800 ticks at any frame rate, but a long gap isn't caught up" {
+  frames_per_second = each(8, 24, 30, 60, 144)
+  var ticks = 0, left_over = 0.5
+  for _ in 0..60 * frames_per_second {
+    (whole, rest) = ticks_in(1.0 / F64(frames_per_second), left_over)
+    ticks += whole
+    left_over = rest
+  }
+
+  expect ticks == 1800
+  expect ticks_in(0.0, 0.5) == (0, 0.5) and ticks_in(600.0, 0.5) == (4, 0.5)
 }
 
 fn Show.tick(edit self) {
