@@ -21,6 +21,15 @@ test "a moth with the scent flies upwind, at a slight slant" (seed: u32) {
   expect moved.x.is_near(10.5, 0.2) and moved.y.abs().is_near(5, 0.1)
 }
 
+test "a surge slants the same way as the sweep that it ended" (seed: u32) {
+  var moth = on_the_trail(seed)
+  sweep = each(3, 4)
+  while moth.mind.search.sweeps < sweep { _ = fly(edit moth, 1, Senses {}) }
+  swept = fly(edit moth, 5, Senses {})
+  _ = fly(edit moth, 15, Senses { whiff: :violet })
+  expect fly(edit moth, 15, Senses { whiff: :violet }).y * swept.y > 0
+}
+
 test "a moth without it crosses the wind, further each time and the other way" (seed: u32) {
   var moth = on_the_trail(seed), crossings = List.filled(8, F32(0))
   while moth.mind.search.trail is not none {
