@@ -30,7 +30,8 @@ pub type Wind {
   down: List<F32>,
   dice: Dice,
 }
-  claim not (@lean.abs() > most_lean)
+  // That's 72 degrees, which is the end of the toolbar's slider.
+  claim not (@lean.abs() > 1.2566)
 
 pub fn Wind.new(view: Camera2d, wanted_lean: F32, seed: u32) -> Wind {
   lean = clamp(wanted_lean, -most_lean, most_lean)
