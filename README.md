@@ -7,11 +7,18 @@ Violet steam rises from a grate in a night street, and 3,000 moths search for it
 - **Sweep through the air** to stir up eddies. Keep sweeping one way, and the whole breeze turns.
 - **Follow a moth** to see its track, its whiffs and the gap that it has learned.
 
-The toolbar also pauses the street and starts a new exposure, and `?` lists the keys. It's written in Stet, and needs a browser that has WebGPU.
+The toolbar also pauses the street and starts a new exposure, and `?` lists the keys. The arrows move the grate, and with Shift they move the newest basket. It's written in Stet, and needs a browser that has WebGPU.
 
     stet run      # serves it at http://127.0.0.1:8080
     stet prove    # proves the claims
     stet test     # runs the tests, some of them in Chromium
+
+## Questions for the owner
+
+1. **Is it enough that the band of tracks narrows?** The brief asks for zigzags that narrow toward the sources. Near the grate a single leg is only 9 to 25% narrower, and near a rival it may be no narrower at all: in a square window it's about 30% wider near the honeysuckle. The band narrowed in every window that was tried. Tighter legs would mean retuning the flight.
+2. **May the gust key aim at the grate's steam?** That makes the wind depend on where the grate is, as it does when a hand sweeps through the steam. Two seconds after one gust, one in nine of the moths that had smelled nothing was over a unit from its twin in a world with the grate elsewhere. The key could aim at the middle of the window, but would often miss the steam.
+3. **May a moth slip off its meal?** About one in twenty does. Holding it still would stop that, but rings each source with a hard arc of moths.
+4. **May the tracks be lost with the GPU?** They're kept only there, so if the browser takes it away, as it can after a long sleep, even a paused picture starts a new exposure. Keeping them would mean copying the picture back at each pause.
 
 ## The rules
 
@@ -26,16 +33,16 @@ Proved:
 - The wind's next tick doesn't depend on the sources, and moving, hanging or taking down a source changes nothing else.
 - A moth starts with no trail. After each tick it's following no scent, the one it was following, or the one it has just smelled. It only lands on a source that it smells.
 
-Only tested: that a square is one unit wide, that steam comes from its own source, and that thick steam is smelled. Twin worlds, with a source moved or added, test the whole rule from end to end.
+Only tested: how near a moth has to be to touch a source, that a square is one unit wide, that steam comes from its own source, and that thick steam is smelled while the gaps in it aren't. Twin worlds, with a source moved or added, test the whole rule from end to end.
 
-The viewer can stir the wind where they like, and the gust key aims at the grate's steam. A moth feels that as it does any wind.
+The proofs leave out where the viewer stirs the wind, and so where the gust key aims. A moth feels that as it does any wind.
 
 ### Its sweeps widen only while the scent is missing, and a fresh whiff ends the sweep
 
 Proved, with a sweep's width measured by how long it lasts:
 - A whiff ends the sweep, and makes a searching moth surge unless its fuel runs out in that tick.
 - Without a whiff, each sweep is longer than the last and goes the other way.
-- Each gap moves the moth's expected gap a quarter of the way toward it. A gap of over three seconds counts as three. What it has learned lasts through meals, falls and the edges of the street.
+- Each gap that ends in a whiff, or in giving up, moves the moth's expected gap a quarter of the way toward it. A gap of over three seconds counts as three. What it has learned lasts through meals, falls and the edges of the street.
 - Sweep for sweep, a moth that expects longer gaps never sweeps narrower.
 
 Proved of its flight, in winds of up to 1,000 units a second, where the breeze is about 10:
@@ -45,7 +52,7 @@ Proved of its flight, in winds of up to 1,000 units a second, where the breeze i
 
 Only tested, by measuring the tracks: that longer sweeps come out wider once the turns are counted, that a whiff turns a moth upwind within a sixth of a second, and that old moths find the grate after the breeze is turned.
 
-The narrowing toward a source is only tested too. Most of it is in the band that the tracks fill, which is about half as wide near the grate as far downwind. A single leg of a zigzag is only 10 to 25% narrower there, on average, and moths that overshoot sweep wide on the upwind side. For a rival, only the band is tested.
+The narrowing toward a source is only tested too. Most of it is in the band that the tracks fill, which is about half as wide near the grate as far downwind. A single leg of a zigzag is only a little narrower there, and moths that overshoot sweep wide on the upwind side. For a rival, only the band is tested.
 
 ### Fuel drunk always equals fuel carried plus fuel burned, in whole drops
 
@@ -59,9 +66,11 @@ Only tested: that a moth usually stays on its source until it's full, that the p
 
 ### The rest
 
-It's proved that the grate is always there, that no scent has two sources, and that the breeze is never set to lean more than 72° from straight up. Nothing else is proved about the wind, the steam or the drawing. How a moth roams, drifts and falls is only tested.
+It's proved that the grate is always there, that no scent has two sources, that the breeze is never set to lean more than 72° from straight up, and that only the time that has passed decides how often the world ticks. The breeze wavers by up to 11° about its setting. Nothing else is proved about the wind, the steam or the drawing.
 
-The page's tests open it on a GPU, and look in the picture for the street, the grate, the baskets, the steam, the moths, their tracks and the dust. They also check that a viewer who asks for reduced motion gets a still picture until they touch it. It has only been run on Chromium's software GPU, so its frame rate on a real one hasn't been measured.
+Only tested: how a moth roams, drifts and falls, that every source stays in sight, that there are 30 ticks to a second, and that the steam still comes in breaths after years.
+
+The page's tests open it on a GPU, and look in the picture for the street, the grate, the baskets, the steam, the moths, their tracks and the dust. They also check that a viewer who asks for reduced motion gets a still picture until they touch it, that the tracks last through a change of window, and that the words and controls keep clear of each other and of the place where the grate starts. It has only been run on Chromium's software GPU, so its frame rate on a real one hasn't been measured.
 
 ## What the brief left open
 
@@ -71,6 +80,9 @@ The page's tests open it on a GPU, and look in the picture for the street, the g
 - If it runs dry it falls to the wet street, and sips dew until it can fly. No moth dies.
 - The fuel that it starts with counts as drunk.
 - If it leaves by one edge it comes back by the opposite one, without its trail.
+- Where two baskets overlap, a moth tastes the one that was hung first. A tap never hangs one on top of another.
+- A paused picture comes back exactly after any change of window. While the street is playing, each change softens the old tracks a little, and crops those that no longer fit.
+- The first finger on the screen carries or stirs, and others do nothing.
 - About fifty moths catch the light and leave bright tracks. If they all did, the picture would be a fog.
 
 ## The code
