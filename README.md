@@ -13,12 +13,29 @@ The toolbar also pauses the street and starts a new exposure, and `?` lists the 
     stet prove    # proves the claims
     stet test     # runs the tests, some of them in Chromium
 
-## Questions for the owner
+## What the owner has settled
 
-1. **Is it enough that the band of tracks narrows?** The brief asks for zigzags that narrow toward the sources. Near the grate a single leg is only 9 to 25% narrower, and near a rival it may be no narrower at all: in a square window it's about 30% wider near the honeysuckle. The band narrowed in every window that was tried. Tighter legs would mean retuning the flight.
-2. **May the gust key aim at the grate's steam?** That makes the wind depend on where the grate is, as it does when a hand sweeps through the steam. Two seconds after one gust, one in nine of the moths that had smelled nothing was over a unit from its twin in a world with the grate elsewhere. The key could aim at the middle of the window, but would often miss the steam.
-3. **May a moth slip off its meal?** About one in twenty does. Holding it still would stop that, but rings each source with a hard arc of moths.
-4. **May the tracks be lost with the GPU?** They're kept only there, so if the browser takes it away, as it can after a long sleep, even a paused picture starts a new exposure. Keeping them would mean copying the picture back at each pause.
+- **It's enough that the band of tracks narrows.** Near the grate a single leg of a zigzag is only 9 to 25% narrower, and near a rival it may be no narrower at all: in a square window it's about 30% wider near the honeysuckle.
+- **The gust key aims at the grate's steam.** That makes the wind depend on where the grate is, as it does when a hand sweeps through the steam.
+- **A moth may slip off its meal.** About one in twenty does.
+- **The tracks may be lost with the GPU.** They're kept only there, so if the browser takes it away, as it can after a long sleep, even a paused picture starts a new exposure.
+
+## Rhythms, and what the moths learn of them
+
+Each source has a rhythm. It starts on Natural, and so does a basket that's hung again.
+
+| Rhythm | Its steam |
+|-|-|
+| Natural | An uneven breath |
+| Steady | Unbroken |
+| Pulsing | Half a second of steam, then one second of none |
+| Slow | Half a second of steam, then two seconds of none |
+
+- Pulsing and Slow begin with their steam as soon as they're chosen, and keep the street's time. Choosing the rhythm that a source already has doesn't start it again. Moving the source or resizing the window keeps it.
+- Between breaths there's nothing to see or smell, but a moth that touches the source still smells it and drinks. Steam that's already in the air drifts on as it was. A source glows as it breathes out.
+- R gives the grate its next rhythm, and Shift+R the newest basket. A held key counts once. Any choice ends a pause, and keeps the exposure.
+- A moth expects a separate gap of each scent, and all three start alike. A gap counts toward the scent that it was following when the gap began, whichever scent ends it. Its surges and sweeps are timed by the scent that it's following now.
+- Each scent that has a source has a chart of what its followers expect, in fifteen bars of 0.2 s. A gap on a boundary goes in the lower bar. Beside it is their median, which is the lower middle of an even count, or a dash if there are none.
 
 ## The rules
 
@@ -63,6 +80,12 @@ Proved:
 - No order from the viewer changes a moth, and nor does a new shape of window or a new picture. No frame loses a moth, or lowers what it has drunk or burned.
 
 Only tested: that a moth usually stays on its source until it's full, that the page prints the totals correctly, and that it keeps the same swarm when the GPU is lost and found.
+
+### What a moth expects of a scent changes only through a gap that it flew while following that scent
+
+No choice of rhythm tells a moth anything, except through the steam that reaches it.
+
+### A chart's bars add up to the number of that scent's followers
 
 ### The rest
 
