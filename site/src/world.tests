@@ -341,3 +341,25 @@ test "however long the street has run, its clock keeps pace and its steam breath
 
   expect 3 <= breaths_in(world.plumes[0]) <= 12
 }
+
+// Where each moth is, to a thousandth of a unit, and its fuel, boiled down to one number.
+fn fingerprint(moths: [Moth]) -> u32 {
+  var hash: u32 = 0
+  for moth in moths {
+    (x, y) = ((moth.at.x * 1000).to_int_clamped(), (moth.at.y * 1000).to_int_clamped())
+    for part in [x, y, moth.mind.tank.drunk, moth.mind.tank.burned] {
+      hash = hash *% 31 +% u32.wrap(part)
+    }
+  }
+
+  hash
+}
+
+// These numbers were taken before there were rhythms, or a memory for each scent.
+test "with only the grate, left as it starts, every moth flies as it always has" {
+  set_time_limit(3m)
+  (aspect, before) = each((F32(1.6), u32(2_818_205_763)), (F32(0.5), u32(4_057_561_213)))
+  var world = World.new(aspect, 1, moths: 300)
+  run_for(edit world, 60)
+  expect fingerprint(world.moths) == before
+}
