@@ -43,6 +43,11 @@ aside dd { font-variant-numeric: tabular-nums; }
 .moth p { margin: 0; }
 .moth svg { display: block; width: 100%; margin: 0.4rem 0; border-radius: 2px; background: rgb(255 255 255 / 0.07); }
 .moth rect { fill: var(--scent); }
+.moth h3 { margin: 0; font: inherit; color: var(--faint-ink); }
+.moth .memories { display: flex; margin-inline: -0.35rem; font-size: 0.72rem; }
+.memories div { display: block; flex: auto; padding: 0.1rem 0; border-radius: 0.35rem; text-align: center; line-height: 1.25; }
+.memories [aria-current="true"] { background: color-mix(in srgb, var(--scent) 20%, transparent); box-shadow: inset 0 0 0 1px var(--scent); }
+.moth dl + dl { margin-top: 0.15rem; }
 
 .toolbar {
   position: fixed;
@@ -97,4 +102,9 @@ dialog h2 { font-style: italic; font-weight: 400; outline: none; }
 /* In a short window the toolbar fills most of the road, so it leaves the grate's side free. */
 @media (max-height: 480px) {
   .toolbar { left: auto; right: 0.5rem; translate: none; }
+}
+
+/* In the shortest, a moth's card moves up to clear the grate. */
+@media (max-height: 360px) {
+  .moth { top: 6.5rem; padding-block: 0.4rem; }
 }

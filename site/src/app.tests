@@ -288,7 +288,7 @@ test "the swarm keeps its fuel and what it has learned through a new window and 
   tab.click("Pause")
   wait(500ms)
   figures = tab.texts(css("dd"))
-  expect figures.size == 6
+  expect figures.size == 8
 
   tab.resize(360, 720)
   wait(500ms)
@@ -391,10 +391,11 @@ test "a moth that's followed has a white thread, and a card that tells of it" {
   expect share_of(tab, some_of(track), color => color.r > 150 and color.g > 150) > 0.9
 
   mind = twin.moths[spotlight.number].mind
-  gap = F64(mind.search.usual_gap) / 30.0
+  gaps = mind.search.usual_gaps.map(gap => "{(F64(gap) / 30.0).to_fixed(2)} s")
   expect tab.texts(css(".moth h2")) == ["Moth {(spotlight.number + 1).with_commas()}"]
-  expect tab.texts(css(".moth dd"))
-    == ["{gap.to_fixed(2)} s", "{mind.tank.carried.with_commas()} of 3,000"]
+  expect tab.texts(css(".moth dd")) == gaps + ["{mind.tank.carried.with_commas()} of 3,000"]
+  expect tab.texts(css(".memories dt")) == ["Violet", "Honeysuckle", "Jasmine"]
+  expect gaps[0] != gaps[1] and tab.texts(css(".moth [aria-current=true] dt")) == ["Violet"]
   expect tab.count(css(".moth rect")) > 0
 
   tab.click("Follow a moth")

@@ -33,6 +33,7 @@ pub type Mind {
 
 pub fn Mind.new(usual_gap: Gap, side: Side, first_meal: Drops, appetite: Drops) -> Mind {
   claim result.search.trail is none
+  claim every scent: Scent { result.search.usual_gap(scent) == usual_gap }
 
   Mind {
     activity: :searching,
@@ -60,7 +61,7 @@ pub fn Mind.tick(edit self, senses: Senses) {
 
   // What it has learned lasts through a meal, a rest or a fall.
   claim if old @activity != :searching or @activity == :spent {
-    @search.usual_gap == old @search.usual_gap
+    @search.usual_gaps == old @search.usual_gaps
   }
 
   // Flying always burns fuel, and nothing else does. Fuel only comes from a source or the street.
@@ -113,7 +114,7 @@ spec fn after_sensing(search: Search, whiff: Scent?) -> Search {
 
 // The moth has left the street, and whatever trail it had is behind it.
 pub fn Mind.lose_trail(edit self) {
-  claim @search.trail is none and @search.usual_gap == old @search.usual_gap
+  claim @search.trail is none and @search.usual_gaps == old @search.usual_gaps
   claim @tank == old @tank
 
   if @activity == :drinking { @activity = :searching }

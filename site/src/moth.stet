@@ -124,7 +124,7 @@ fn Moth.search_velocity(self) -> Vec2 {
 // A moth that leaves the air by one edge comes back by the opposite one, with no trail to follow.
 pub fn Moth.stay_in(edit self, air: Camera2d) {
   claim @mind == old @mind or (@mind.search.trail is none and @mind.tank == old @mind.tank)
-  claim @mind.search.usual_gap == old @mind.search.usual_gap
+  claim @mind.search.usual_gaps == old @mind.search.usual_gaps
   claim identical(self, Moth { ..old self, at: @at, mind: @mind })
 
   // It's left alone until it does leave.

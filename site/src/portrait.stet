@@ -1,6 +1,7 @@
 // What the page says about the moth in the spotlight.
 import ./mind { Mind }
 import ./scent { Scent }
+import ./search { Search }
 import ./spotlight { Mark, Spotlight }
 import ./street { ticks_per_second }
 import ./world { World }
@@ -11,21 +12,38 @@ pub const strip_ticks = 6 * ticks_per_second
 // A run of ticks that all had the same scent. The strip ends at the present, at `strip_ticks`.
 pub data Whiff { scent: Scent, start: Int, ticks: Int }
 
+// The gap that the moth expects of a scent. It's in use while the moth follows that scent.
+pub data Memory { key scent: Scent, usual_gap: Text, is_in_use: Bool }
+
 // `number` counts from 1.
-pub data Portrait { number: Int, doing: Text, usual_gap: Text, fuel: Int, whiffs: List<Whiff> }
+pub data Portrait {
+  number: Int,
+  doing: Text,
+  memories: List<Memory>,
+  fuel: Int,
+  whiffs: List<Whiff>,
+}
 
 pub fn of(spotlight: Spotlight, world: World) -> Portrait {
   mind = world.moths[spotlight.number].mind
   Portrait {
     number: spotlight.number + 1,
     doing: describe(mind),
-    usual_gap: as_seconds(mind.search.usual_gap),
+    memories: memories_of(mind.search),
     fuel: mind.tank.carried,
     whiffs: whiffs_in(spotlight.track),
   }
 }
 
 fn as_seconds(ticks: Int) -> Text { "{(F64(ticks) / F64(ticks_per_second)).to_fixed(2)} s" }
+
+fn memories_of(search: Search) -> List<Memory> {
+  Scent.all.map(scent => Memory {
+    scent,
+    usual_gap: as_seconds(search.usual_gap(scent)),
+    is_in_use: search.trail == scent,
+  })
+}
 
 fn describe(mind: Mind) -> Text {
   search = mind.search

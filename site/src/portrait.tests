@@ -20,3 +20,16 @@ test "ticks with the same scent join up in the strip" {
     Whiff { scent: :jasmine, start: 178, ticks: 1 },
   ]
 }
+
+test "all three of a moth's expected gaps are given, and only the one in use is marked" {
+  var search = Search.new(20, :left)
+  expect memories_of(search).all(memory => not memory.is_in_use)
+  search.sense(:violet)
+  for _ in 0..40 { search.sense(none) }
+  search.sense(:jasmine)
+  expect memories_of(search) == [
+    Memory { scent: :violet, usual_gap: "0.83 s", is_in_use: false },
+    Memory { scent: :honeysuckle, usual_gap: "0.67 s", is_in_use: false },
+    Memory { scent: :jasmine, usual_gap: "0.67 s", is_in_use: true },
+  ]
+}

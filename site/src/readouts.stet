@@ -37,8 +37,16 @@ pub view MothCard(moth: Portrait) {
         <rect class="scent-{whiff.scent.name}" x={whiff.start} width={whiff.ticks} height="12"/>
       }
     </svg>
+    <h3>"Expects gaps of"</h3>
+    <dl class="memories">
+      for memory in moth.memories {
+        <div class="scent-{memory.scent.name}" aria-current={memory.is_in_use}>
+          <dt>{memory.scent.label}</dt>
+          <dd>{memory.usual_gap}</dd>
+        </div>
+      }
+    </dl>
     <dl>
-      <div><dt>"Expects gaps of"</dt><dd>{moth.usual_gap}</dd></div>
       <div>
         <dt>"Fuel"</dt><dd>"{moth.fuel.with_commas()} of {fuel.capacity.with_commas()}"</dd>
       </div>

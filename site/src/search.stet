@@ -21,7 +21,8 @@ pub type Side = left | right
 pub type Search {
   // The scent that the moth is following, if any.
   pub readonly trail: Scent? = none,
-  pub readonly usual_gap: Gap,
+  // The gap that it expects of each scent, in the order of `Scent.all`.
+  pub readonly usual_gaps: [Gap; 3],
   pub readonly side: Side,
   pub readonly sweeps: Int = 0,
   silence: Int = 0,
@@ -31,10 +32,12 @@ pub type Search {
   claim if @trail is none { @sweeps == 0 and @silence == 0 }
 
 pub fn Search.new(usual_gap: Gap, side: Side) -> Search {
-  claim result.trail is none and result.usual_gap == usual_gap
+  claim result.trail is none and every scent: Scent { result.usual_gap(scent) == usual_gap }
 
-  Search { usual_gap, side }
+  Search { usual_gaps: [usual_gap; 3], side }
 }
+
+pub fn Search.usual_gap(self, scent: Scent) -> Gap { @usual_gaps[Int(scent)] }
 
 pub fn Search.is_surging(self) -> Bool {
   claim result == (@trail is not none and @width() == 0)
@@ -48,17 +51,28 @@ pub fn Search.whiff(self) -> Scent? {
 }
 
 // The width of the sweep that's under way, or 0 if there's none. A moth that's used to long gaps
-// sweeps wide, and one that's used to short gaps sweeps tight.
+// in the scent that it's following sweeps wide, and one that's used to short gaps sweeps tight.
 pub fn Search.width(self) -> Int {
   claim result >= 0 and (result == 0) == (@sweeps == 0)
 
-  if @sweeps == 0 { 0 } else { shortest_move + @sweeps * (2 + @usual_gap / 3) }
+  scent = @trail else return 0
+  if @sweeps == 0 { 0 } else { shortest_move + @sweeps * (2 + @usual_gap(scent) / 3) }
 }
 
-pub proof fn longer_gaps_mean_wider_sweeps(hasty: Search, patient: Search) {
+// What either moth expects of the scents that it isn't following makes no difference.
+pub proof fn longer_gaps_mean_wider_sweeps(
+  hasty: Search,
+  patient: Search,
+  one: Scent,
+  other: Scent,
+) {
   require hasty.sweeps == patient.sweeps and hasty.sweeps > 0
-  claim if hasty.usual_gap <= patient.usual_gap { hasty.width() <= patient.width() }
-  claim if hasty.usual_gap + 3 <= patient.usual_gap { hasty.width() < patient.width() }
+  require hasty.trail == one and patient.trail == other
+
+  spec short = hasty.usual_gap(one)
+  spec long = patient.usual_gap(other)
+  claim if short <= long { hasty.width() <= patient.width() }
+  claim if short + 3 <= long { hasty.width() < patient.width() }
 }
 
 // One tick passes, with this on the antennae.
@@ -73,6 +87,9 @@ pub fn Search.sense(edit self, whiff: Scent?) {
   claim if whiff is not none { @trail == whiff and @is_surging() and @width() == 0 }
   claim if @width() > old @width() { whiff is none }
 
+  // The surge is timed by the scent that it's after now.
+  claim if whiff is some(scent) { @countdown == shortest_move + @usual_gap(scent) / 8 }
+
   // Without one, each sweep is wider than the last and goes the other way, until the moth gives up.
   claim if whiff is none and @trail is not none {
     if old @countdown <= 1 {
@@ -86,13 +103,16 @@ pub fn Search.sense(edit self, whiff: Scent?) {
     old @sweeps == most_sweeps and old @countdown <= 1
   }
 
-  // It learns from each gap that a whiff ends or that it gives up on, and from nothing else.
+  // It learns from each gap that a whiff ends or that it gives up on, and from nothing else. The
+  // gap counts toward the scent that it was following all through it, whichever scent ends it.
   claim @silence
     == (if whiff is none and @trail is not none { min(old @silence + 1, longest_gap) } else { 0 })
-  claim if old @silence > 0 and @silence == 0 {
-    @usual_gap == learn(old @usual_gap, old @silence)
-  } else {
-    @usual_gap == old @usual_gap
+  claim every scent: Scent {
+    if old @trail == scent and old @silence > 0 and @silence == 0 {
+      @usual_gap(scent) == learn((old self).usual_gap(scent), old @silence)
+    } else {
+      @usual_gap(scent) == (old self).usual_gap(scent)
+    }
   }
 
   if whiff is some(scent) { @surge(scent) } else if @trail is not none { @miss() }
@@ -100,16 +120,16 @@ pub fn Search.sense(edit self, whiff: Scent?) {
 
 // Lets go of the trail, but keeps what has been learned.
 pub fn Search.give_up(edit self) {
-  claim @trail is none and @usual_gap == old @usual_gap
+  claim @trail is none and @usual_gaps == old @usual_gaps
 
-  self = Search.new(@usual_gap, @side)
+  self = Search { usual_gaps: @usual_gaps, side: @side }
 }
 
 // The surge outlasts the whiff, and by more where whiffs are rare.
 fn Search.surge(edit self, scent: Scent) {
   @end_gap()
   (@trail, @sweeps) = (scent, 0)
-  @countdown = shortest_move + @usual_gap / 8
+  @countdown = shortest_move + @usual_gap(scent) / 8
 }
 
 fn Search.miss(edit self) {
@@ -132,7 +152,10 @@ fn Search.miss(edit self) {
 }
 
 fn Search.end_gap(edit self) {
-  if @silence > 0 { @usual_gap = learn(@usual_gap, @silence) }
+  if @silence > 0 and @trail is some(followed) {
+    @usual_gaps[Int(followed)] = learn(@usual_gap(followed), @silence)
+  }
+
   @silence = 0
 }
 

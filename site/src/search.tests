@@ -30,7 +30,7 @@ test "a moth learns the rhythm of a plume, whatever it expected" (expected: Gap)
     wait_for(edit search, gap)
   }
 
-  expect search.usual_gap == gap
+  expect search.usual_gap(:violet) == gap
 }
 
 test "a rival's whiff ends the sweep, and the moth follows the rival" {
@@ -56,5 +56,36 @@ test "a moth that gives up is more patient the next time" {
   var search = Search.new(1, :left)
   search.sense(:violet)
   wait_for(edit search, 90)
-  expect search.trail is none and search.usual_gap == 21
+  expect search.trail is none and search.usual_gaps == [21, 1, 1]
+}
+
+test "a gap counts toward the scent that it began in, and the sweeps go by the one that ends it" {
+  (last_whiff, surge, first_sweep) = each((Scent.jasmine, 5, 11), (Scent.violet, 6, 13))
+  var search = Search.new(20, :left)
+  search.sense(:violet)
+  wait_for(edit search, 40)
+  search.sense(last_whiff)
+  expect search.usual_gaps == [25, 20, 20]
+  expect search.is_surging() and search.trail == last_whiff
+
+  var lengths = [0, 0, 0]
+  while search.sweeps < 2 {
+    lengths[search.sweeps] += 1
+    search.sense(none)
+  }
+
+  expect lengths == [surge, first_sweep, 0]
+}
+
+test "a moth learns a rhythm for each scent, and keeps them all when it lets go of the trail" {
+  var search = Search.new(20, :left)
+  for (scent, gap) in [(Scent.jasmine, 60), (Scent.violet, 4), (Scent.honeysuckle, 30)] {
+    for _ in 0..20 {
+      search.sense(scent)
+      wait_for(edit search, gap)
+    }
+  }
+
+  search.give_up()
+  expect Scent.all.map(scent => search.usual_gap(scent)) == [4, 30, 60]
 }

@@ -144,6 +144,14 @@ pub fn World.tick(edit self) {
     }
   }
 
+  // What a moth expects of a scent only changes if it was following that scent, and had lost it.
+  claim every k, moth in old @moths {
+    every scent: Scent {
+      @moths[k].mind.search.usual_gap(scent) == moth.mind.search.usual_gap(scent)
+        or (moth.mind.search.trail == scent and moth.mind.search.whiff() is none)
+    }
+  }
+
   // No source can tell on itself through the wind, or by moving the edges of the street.
   claim @ticks == old @ticks + 1 and identical(@view, old @view)
   claim identical(some(@wind), blown(old @wind, @time()))
