@@ -40,11 +40,12 @@ pub fn Air.gather(edit self, plumes: [Plume], sources: [Source]) {
   @sources = sources
 }
 
-// Whether a puff of this scent is in the same square of the air, which is a unit wide.
+// Whether a puff with steam of this scent is in the same square of the air, which is a unit wide.
 pub spec fn Air.is_in_steam(self, at: Vec2, scent: Scent, plumes: [Plume]) -> Bool {
   index = @lattice.nearest(at) else return false
   any plume in plumes {
-    plume.scent == scent and any puff in plume.puffs { @lattice.nearest(puff.at) == index }
+    plume.scent == scent
+      and any puff in plume.puffs { not puff.is_clear and @lattice.nearest(puff.at) == index }
   }
 }
 

@@ -1,6 +1,6 @@
 // The steam from one source. It's a bundle of threads, each a chain of puffs that the wind carries.
-// The source breathes unevenly, so the threads come in lengths, and the eddies tease those apart
-// into wisps. The moths smell the same puffs that the viewer sees.
+// Unless the source is steady, the threads come in lengths, and the eddies tease those apart into
+// wisps. The moths smell the same puffs that the viewer sees.
 import shading { Vec2, noise, smoothstep, vec2 }
 import ./scent { Scent }
 import ./source { Source }
@@ -11,8 +11,9 @@ pub const thread_count = 12
 pub const puff_life: F32 = 14
 
 // `velocity` is how it moved in the last tick, and `breath` is how thick it was when it was new.
-// `stray` is its own slow drift across the wind, which makes the plume fan out.
-pub data Puff { at: Vec2, velocity: Vec2, stray: Vec2, age: F32, breath: F32 }
+// `stray` is its own slow drift across the wind, which makes the plume fan out. One that `is_clear`
+// left between breaths. It has no steam in it, and only keeps its thread's place.
+pub data Puff { at: Vec2, velocity: Vec2, stray: Vec2, age: F32, breath: F32, is_clear: Bool }
 
 // The puffs are in rows, from the oldest, and each row has one for each thread.
 pub type Plume { pub readonly scent: Scent, pub readonly puffs: List<Puff> = [] }
@@ -22,6 +23,7 @@ pub fn Plume.new(scent: Scent) -> Plume { Plume { scent } }
 // How much of the scent a puff has, from 0 to 1. New steam is unbroken, and the gaps between
 // breaths only open as it cools, so they're longer the further it has gone.
 pub fn Puff.strength(self) -> F32 {
+  if @is_clear { return 0 }
   thinnest = min(@age * 0.11, 0.42)
   smoothstep(thinnest - 0.05, thinnest + 0.2, @breath)
     * smoothstep(puff_life, puff_life * 0.4, @age)
@@ -42,6 +44,16 @@ pub fn Plume.drift(edit self, wind: Wind) {
 
 // Adds a row of puffs across the mouth of the source.
 pub fn Plume.breathe(edit self, from: Source, wind: Wind, time: F32) {
+  // Steam that's in the air is left as it was, and there's no new steam while the source rests.
+  claim @puffs.size == old @puffs.size + thread_count
+  claim every k, puff in @puffs {
+    if k < old @puffs.size {
+      identical(puff, (old @puffs)[k])
+    } else {
+      puff.is_clear == from.is_resting()
+    }
+  }
+
   crosswind = wind.breeze.normalize_or_zero().perpendicular()
   seed = F32(Int(@scent)) * 40
   for thread in 0..thread_count {
@@ -53,7 +65,8 @@ pub fn Plume.breathe(edit self, from: Source, wind: Wind, time: F32) {
       stray: crosswind * (side * 1.5 + waver * 2.2),
       velocity: Vec2.zero(),
       age: 0,
-      breath: pulse * smoothstep(0.1, 0.6, from.age),
+      breath: if from.rhythm == :natural { pulse * smoothstep(0.1, 0.6, from.age) } else { 1 },
+      is_clear: from.is_resting(),
     })
   }
 }

@@ -1,6 +1,7 @@
 // The things that give off a scent. Violet's is a grate in the road, and each of its rivals' is a
 // basket of flowers that hangs in the air.
 import shading { Camera2d, Vec2, vec2 }
+import ./rhythm { Rhythm, breath_ticks }
 import ./scent { Scent }
 import ./street { curb_y, tick_seconds }
 
@@ -8,10 +9,20 @@ import ./street { curb_y, tick_seconds }
 pub const reach: F32 = 4.4
 
 // It glides toward `goal`, which is where the viewer last put it. `age` is in seconds, and is only
-// good for fading in, since it stops growing after some days.
-pub data Source { scent: Scent, at: Vec2, goal: Vec2, age: F32 = 0 }
+// good for fading in, since it stops growing after some days. `rhythm_ticks` counts the ticks
+// since its rhythm was chosen.
+pub data Source {
+  scent: Scent,
+  at: Vec2,
+  goal: Vec2,
+  age: F32 = 0,
+  rhythm: Rhythm = :natural,
+  rhythm_ticks: Int = 0,
+}
 
 pub fn Source.new(scent: Scent, near: Vec2, view: Camera2d) -> Source {
+  claim result.scent == scent and result.rhythm == :natural
+
   at = allowed_place(scent, near, view)
   Source { scent, at, goal: at }
 }
@@ -29,18 +40,53 @@ pub fn allowed_place(scent: Scent, wanted: Vec2, view: Camera2d) -> Vec2 {
 }
 
 pub fn Source.move_to(edit self, wanted: Vec2, view: Camera2d) {
+  claim identical(self, Source { ..old self, goal: @goal })
+
   @goal = allowed_place(@scent, wanted, view)
 }
 
 // It doesn't glide back into a new window, since the street may be paused.
 pub fn Source.stay_in(edit self, view: Camera2d) {
+  claim identical(self, Source { ..old self, at: @at, goal: @goal })
+
   @at = allowed_place(@scent, @at, view)
   @move_to(@goal, view)
 }
 
+pub fn Source.choose(edit self, chosen: Rhythm) {
+  claim if chosen == old @rhythm {
+    identical(self, old self)
+  } else {
+    identical(self, Source { ..old self, rhythm: chosen, rhythm_ticks: 0 })
+  }
+
+  if chosen != @rhythm { (@rhythm, @rhythm_ticks) = (chosen, 0) }
+}
+
 pub fn Source.tick(edit self) {
+  claim @rhythm == old @rhythm and @rhythm_ticks == old @rhythm_ticks + 1
+
   @at = @at.mix(@goal, 0.3)
   @age += tick_seconds
+  @rhythm_ticks += 1
+}
+
+// Where the latest tick fell in a round of a breath and a rest. The first after a choice is 0.
+pub fn Source.beat(self) -> Int {
+  (@rhythm_ticks - 1).floor_mod(breath_ticks + @rhythm.rest_ticks)
+}
+
+pub fn Source.is_resting(self) -> Bool {
+  // At 30 ticks a second, that's half a second of steam, and then one or two seconds of none.
+  claim if @rhythm_ticks >= 1 {
+    result == match @rhythm {
+      :natural | :steady => false
+      :pulsing => (@rhythm_ticks - 1) % 45 >= 15
+      :slow => (@rhythm_ticks - 1) % 75 >= 15
+    }
+  }
+
+  @beat() >= breath_ticks
 }
 
 test "the grate can't leave the road, and a basket can't leave the window" {

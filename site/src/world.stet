@@ -5,6 +5,7 @@ import ./dust { Dust }
 import ./mind { Senses }
 import ./moth { Moth }
 import ./plume { Plume }
+import ./rhythm { Rhythm }
 import ./scent { Scent }
 import ./source { Source }
 import ./street { tick_seconds, ticks_per_second }
@@ -87,6 +88,18 @@ pub fn World.nudge_basket(edit self, by: Vec2) {
   claim identical(self, World { ..old self, sources: @sources })
 
   if @rivals().last() is some(newest) { @move_source(newest.scent, newest.goal + by) }
+}
+
+pub fn World.choose_rhythm(edit self, scent: Scent, chosen: Rhythm) {
+  // So it tells no moth anything, and leaves the wind and the steam in the air as they were.
+  claim identical(self, World { ..old self, sources: @sources })
+  claim @sources.size == old @sources.size and every k, was in old @sources {
+    if was.scent == scent { @sources[k].rhythm == chosen } else { identical(@sources[k], was) }
+  }
+
+  for edit source in @sources {
+    if source.scent == scent { source.choose(chosen) }
+  }
 }
 
 pub fn World.rivals(self) -> List<Source> { @sources.filter(source => source.scent != :violet) }

@@ -212,13 +212,20 @@ test "nine meals in ten go on until the moth is full" {
   expect meals.size > 100 and meals.count(is_full => is_full) * 10 >= meals.size * 9
 }
 
-type Meddling = stir(i8, i8, i8, i8) | move(Scent, i8, i8) | toggle(Scent) | gust | resize(u8)
+type Meddling =
+  | stir(i8, i8, i8, i8)
+  | move(Scent, i8, i8)
+  | toggle(Scent)
+  | choose(Scent, Rhythm)
+  | gust
+  | resize(u8)
 
 fn meddle(edit world: World, meddling: Meddling) {
   match meddling {
     :stir(x, y, across, down) => world.stir(vec2(F32(x), F32(y)), vec2(F32(across), F32(down)))
     :move(scent, x, y) => world.move_source(scent, vec2(F32(x), F32(y)))
     :toggle(scent) => world.toggle_rival(scent)
+    :choose(scent, chosen) => world.choose_rhythm(scent, chosen)
     :gust => world.gust()
     :resize(shape) => world.resize(F32(shape) / 32)
   }
@@ -362,4 +369,122 @@ test "with only the grate, left as it starts, every moth flies as it always has"
   var world = World.new(aspect, 1, moths: 300)
   run_for(edit world, 60)
   expect fingerprint(world.moths) == before
+}
+
+// Whether the source gave off any steam in the latest tick.
+fn has_breathed(world: World, scent: Scent) -> Bool {
+  puffs = world.plumes[Int(scent)].puffs
+  puffs[puffs.size - plume.thread_count..].any(puff => puff.strength() > 0)
+}
+
+fn breathing_for(edit world: World, scent: Scent, ticks: Int) -> List<Bool> {
+  List.filled_by(ticks, _ => {
+    world.tick()
+    has_breathed(world, scent)
+  })
+}
+
+fn breath_and_rest(rest: Int) -> List<Bool> { List.filled(15, true) + List.filled(rest, false) }
+
+test "Pulsing begins with its steam, and choosing it again in the 20th tick changes nothing" {
+  var world = World.new(1.6, 1, moths: 0)
+  world.choose_rhythm(:violet, :pulsing)
+  var seen = breathing_for(edit world, :violet, 19)
+  world.choose_rhythm(:violet, :pulsing)
+  seen += breathing_for(edit world, :violet, 41)
+  expect seen == breath_and_rest(30) + breath_and_rest(0)
+}
+
+test "each source keeps its rhythm's time from the moment that it's chosen, even if it's new" {
+  scent = each(Scent.violet, Scent.honeysuckle, Scent.jasmine)
+  (chosen, rest) = each((Rhythm.steady, 0), (Rhythm.pulsing, 30), (Rhythm.slow, 60))
+  var world = World.new(1.6, 1, moths: 0)
+  world.toggle_rival(scent)
+  world.choose_rhythm(scent, chosen)
+  for _ in 0..3 {
+    expect breathing_for(edit world, scent, 15 + rest) == breath_and_rest(rest)
+  }
+}
+
+test "a rhythm keeps time through years, midnight, a move and a new window" {
+  var world = left_on_for(each(1, 14, 10_000))
+  world.choose_rhythm(:violet, :slow)
+  world.sources[0].rhythm_ticks = world.ticks
+  world.ticks -= 40
+  var seen = breathing_for(edit world, :violet, 20)
+  world.move_source(:violet, vec2(30, -8))
+  world.resize(0.6)
+  seen += breathing_for(edit world, :violet, 130)
+  expect seen == breath_and_rest(60) + breath_and_rest(60)
+}
+
+test "a new rhythm begins with its steam in the middle of a rest, and old steam drifts on" {
+  var world = World.new(1.6, 1, moths: 0)
+  world.choose_rhythm(:violet, :slow)
+  run_for(edit world, 1)
+  var twin = copy world
+  world.choose_rhythm(:violet, :pulsing)
+  expect breathing_for(edit world, :violet, 45) == breath_and_rest(30)
+  _ = breathing_for(edit twin, :violet, 45)
+  (puffs, twins) = (world.plumes[0].puffs, twin.plumes[0].puffs)
+  expect puffs.filter(puff => puff.age > 1.49) == twins.filter(puff => puff.age > 1.49)
+}
+
+test "Steady steam has no breaks in it, however far it has gone" {
+  var world = World.new(1.6, 1, moths: 0)
+  world.choose_rhythm(:violet, :steady)
+  run_for(edit world, 15)
+  expect world.plumes[0].puffs.all(puff => puff.age > 5 or puff.strength() > 0.99)
+  expect world.plumes[0].puffs.all(puff => puff.age > 13 or puff.strength() > 0)
+}
+
+test "between breaths the air has no smell, but a moth that touches the grate lands and drinks" {
+  var world = World.new(1.6, 1, moths: 300), landed = Set<Int>(), drank = Set<Int>()
+  run_for(edit world, 8)
+  world.choose_rhythm(:violet, :pulsing)
+  for _ in 0..15 { world.tick() }
+
+  // With the old steam gone, all that's in the air is what the grate gives off as it rests.
+  world.plumes[0] = Plume.new(:violet)
+  for _ in 0..30 {
+    before = copy world.moths
+    world.tick()
+    for puff in world.plumes[0].puffs {
+      senses = world.air.senses_at(puff.at, 0.0001)
+      expect senses.whiff == senses.nectar
+    }
+
+    for k, moth in before {
+      now = world.moths[k].mind
+      if moth.mind.activity == :searching and (moth.at - world.grate().at).length() < 4.3 {
+        expect now.activity == :drinking
+      }
+
+      if moth.mind.activity == :searching and now.activity == :drinking { landed.add(k) }
+      if landed.has(k) and now.tank.drunk > moth.mind.tank.drunk { drank.add(k) }
+    }
+  }
+
+  expect drank.size > 0
+}
+
+test "a rhythm makes no difference to a moth that has smelled and tasted the same" {
+  var one = World.new(1.6, 1, moths: 300)
+  run_for(edit one, 5)
+  var other = copy one, has_differed = List.filled(300, false), had_whiffs = Set<Int>()
+  other.choose_rhythm(:violet, each(Rhythm.slow, Rhythm.pulsing, Rhythm.steady))
+  for _ in 0..10 * ticks_per_second {
+    before = copy one.moths
+    one.tick()
+    other.tick()
+    for k, moth in before {
+      senses = one.air.senses_at(moth.at, moth.threshold)
+      if senses != other.air.senses_at(moth.at, moth.threshold) { has_differed[k] = true }
+      if has_differed[k] { continue }
+      expect one.moths[k] == other.moths[k]
+      if senses.whiff is not none { had_whiffs.add(k) }
+    }
+  }
+
+  expect 30 < has_differed.count(differed => differed) < 270 and had_whiffs.size > 30
 }
