@@ -22,6 +22,12 @@ const commands: List<Command<Action>> = [
   Command { id: :order(:nudge_basket(vec2(8, 0))), label: "Move it right", keys: "shift+right" },
   Command { id: :order(:nudge_basket(vec2(0, -8))), label: "Move it up", keys: "shift+up" },
   Command { id: :order(:nudge_basket(vec2(0, 8))), label: "Move it down", keys: "shift+down" },
+  Command { id: :order(:next_grate_rhythm), label: "Give the grate its next rhythm", keys: "r" },
+  Command {
+    id: :order(:next_basket_rhythm),
+    label: "Give the newest basket its next rhythm",
+    keys: "shift+r",
+  },
   Command { id: :order(:gust), label: "Send a gust through the steam", keys: "g" },
   Command { id: :order(:toggle_spotlight), label: "Follow a moth", keys: "f" },
   Command { id: :order(:new_exposure), label: "Start a new exposure", keys: "e" },
@@ -46,7 +52,8 @@ pub fn hear(key: KeyEvent) {
 
 // A switch would flicker if its key were allowed to repeat.
 fn is_switch(chosen: Action) -> Bool {
-  chosen is :pause | :order(:toggle_rival(_) | :toggle_spotlight)
+  chosen is :pause
+    | :order(:toggle_rival(_) | :toggle_spotlight | :next_grate_rhythm | :next_basket_rhythm)
 }
 
 pub view Help() {
@@ -62,6 +69,11 @@ pub view Help() {
         "Each moth learns how long the gaps between whiffs tend to be, and times its sweeps to match. "
         "The gaps are shorter near a source, so the zigzags narrow there. "
         "A moth that arrives drinks its fill, and drifts off until it's hungry again."
+      </p>
+      <p>
+        "Each source breathes in a rhythm that you can choose. Natural is uneven, and Steady is unbroken. "
+        "Pulsing is half a second of steam and then one second of none, and Slow waits for two seconds. "
+        "A moth remembers the gaps in each scent separately, so the slower a source breathes, the wider its followers sweep."
       </p>
       <shortcuts.Sheet commands={commands}/>
       <footer>

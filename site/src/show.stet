@@ -22,6 +22,8 @@ pub type Order =
   | tap(Vec2)
   | nudge_grate(by: Vec2)
   | nudge_basket(by: Vec2)
+  | next_grate_rhythm
+  | next_basket_rhythm
   | gust
   | toggle_rival(Scent)
   | lean(degrees: Int)
@@ -57,6 +59,8 @@ pub fn Show.obey(edit self, order: Order) {
     :tap(uv) => hand.tap(edit @world, uv)
     :nudge_grate(by) => @world.nudge_grate(by)
     :nudge_basket(by) => @world.nudge_basket(by)
+    :next_grate_rhythm => @world.next_grate_rhythm()
+    :next_basket_rhythm => @world.next_basket_rhythm()
     :gust => @world.gust()
     :toggle_rival(scent) => @world.toggle_rival(scent)
     :lean(degrees) => @world.lean_breeze(F32(degrees).to_radians())

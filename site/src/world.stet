@@ -102,6 +102,19 @@ pub fn World.choose_rhythm(edit self, scent: Scent, chosen: Rhythm) {
   }
 }
 
+pub fn World.next_grate_rhythm(edit self) {
+  claim identical(self, World { ..old self, sources: @sources })
+
+  @choose_rhythm(:violet, rhythm.next(@grate().rhythm))
+}
+
+// This is for the basket that was hung last, if there is one.
+pub fn World.next_basket_rhythm(edit self) {
+  claim identical(self, World { ..old self, sources: @sources })
+
+  if @rivals().last() is some(newest) { @choose_rhythm(newest.scent, rhythm.next(newest.rhythm)) }
+}
+
 pub fn World.rivals(self) -> List<Source> { @sources.filter(source => source.scent != :violet) }
 
 pub fn World.has(self, scent: Scent) -> Bool { @sources.any(source => source.scent == scent) }

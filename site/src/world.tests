@@ -488,3 +488,35 @@ test "a rhythm makes no difference to a moth that has smelled and tasted the sam
 
   expect 30 < has_differed.count(differed => differed) < 270 and had_whiffs.size > 30
 }
+
+fn rhythms_in(world: World) -> List<Rhythm> { world.sources.map(source => source.rhythm) }
+
+test "the grate's rhythms go round in order, and only the newest basket's follow its key" {
+  var world = World.new(1.6, 1, moths: 0)
+  world.next_basket_rhythm()
+  expect rhythms_in(world) == [:natural]
+
+  world.toggle_rival(:jasmine)
+  world.toggle_rival(:honeysuckle)
+  for expected in [Rhythm.steady, Rhythm.pulsing, Rhythm.slow, Rhythm.natural] {
+    world.next_grate_rhythm()
+    expect rhythms_in(world) == [expected, :natural, :natural]
+  }
+
+  world.next_basket_rhythm()
+  expect rhythms_in(world) == [:natural, :natural, :steady]
+}
+
+test "a basket that's hung again is Natural, and the moths remember what they learned of it" {
+  var world = World.new(1.6, 1, moths: 200)
+  world.toggle_rival(:honeysuckle)
+  world.next_basket_rhythm()
+  run_for(edit world, 10)
+  learned = world.moths.map(moth => moth.mind.search.usual_gaps)
+  expect learned.count(gaps => gaps[1] != gaps[2]) > 10
+
+  world.toggle_rival(:honeysuckle)
+  world.toggle_rival(:honeysuckle)
+  expect rhythms_in(world) == [:natural, :natural]
+  expect world.moths.map(moth => moth.mind.search.usual_gaps) == learned
+}
