@@ -1,7 +1,7 @@
 // The steam from one source. It's a bundle of threads, each a chain of puffs that the wind carries.
 // Unless the source is steady, the threads come in lengths, and the eddies tease those apart into
 // wisps. The moths smell the same puffs that the viewer sees.
-import shading { Vec2, noise, smoothstep, vec2 }
+import shading { Vec2, noise, random, sin, smoothstep, vec2 }
 import ./scent { Scent }
 import ./source { Source }
 import ./street { tick_seconds }
@@ -60,13 +60,36 @@ pub fn Plume.breathe(edit self, from: Source, wind: Wind, time: F32) {
     side = F32(thread) / F32(thread_count - 1) * 2 - 1
     pulse = noise(vec2(time * 2, seed + side * 1.5))
     waver = noise(vec2(time * 1.1, seed + side * 2.2 + 9)) - 0.5
-    @puffs.push(Puff {
+    puff = Puff {
       at: from.at + vec2(side * 2.6, 0),
       stray: crosswind * (side * 1.5 + waver * 2.2),
       velocity: Vec2.zero(),
       age: 0,
       breath: if from.rhythm == :natural { pulse * smoothstep(0.1, 0.6, from.age) } else { 1 },
       is_clear: from.is_resting(),
-    })
+    }
+
+    if from.rhythm.rest_ticks == 0 or puff.is_clear {
+      @puffs.push(puff)
+    } else {
+      @puffs.push(puff.in_wisp(from, side, crosswind, pulse))
+    }
+  }
+}
+
+// A breath that was as wide at its ends as in its middle would fan out into a stripe. So it's thin
+// and narrow at each end, its head outruns its tail, and it curls, a different way each time.
+fn Puff.in_wisp(self, from: Source, side: F32, crosswind: Vec2, pulse: F32) -> Puff {
+  along = from.breath_progress() * 2 - 1
+  swell = 1 - along * along
+  curl = sin(along * 2.6 + random(from.rhythm_ticks - from.beat() + Int(from.scent)) * 6.3)
+  ahead = pulse - 0.5 - along * 0.55 - side * side * 0.6
+  Puff {
+    ..self,
+    at: from.at.mix(@at, 0.35 + swell * 0.65),
+    stray: @stray * (0.3 + swell * 0.7)
+      + crosswind * (curl * 0.8)
+      - crosswind.perpendicular() * ahead,
+    breath: swell * (0.7 + pulse * 0.6) * (1 - side * side * 0.35),
   }
 }

@@ -1,3 +1,4 @@
+import ./rhythm { Rhythm }
 import ./street
 
 const view = street.view_for(1.6)
@@ -26,4 +27,20 @@ test "a plume stops growing, and is gone soon after its source is" {
   expect 419 <= plume.puffs.size / thread_count <= 421
   steam_for(edit plume, 15, false)
   expect plume.puffs.is_empty()
+}
+
+test "a breath tapers at both ends, and is drawn out along the wind" {
+  wind = Wind.new(view, 0, 1)
+  var plume = Plume.new(:violet), grate = Source.new(:violet, vec2(0, -15), view)
+  grate.choose(each(Rhythm.pulsing, Rhythm.slow))
+  for _ in 0..15 {
+    grate.tick()
+    plume.breathe(grate, wind, grate.age)
+  }
+
+  // In still air, this is where each row would be after three seconds.
+  rows = plume.puffs.chunks(thread_count).map(row => row.map(puff => puff.at + puff.stray * 3))
+  widths = rows.map(row => (row[0] - row[thread_count - 1]).length())
+  expect widths[0] < widths[7] * 0.6 and widths[14] < widths[7] * 0.6
+  expect rows[0][6].y < rows[14][6].y - 1.5
 }

@@ -76,6 +76,9 @@ pub fn Source.beat(self) -> Int {
   (@rhythm_ticks - 1).floor_mod(breath_ticks + @rhythm.rest_ticks)
 }
 
+// How far through a breath of Pulsing or Slow it is, from 0 to 1. It's over 1 during a rest.
+pub fn Source.breath_progress(self) -> F32 { (F32(@beat()) + 0.5) / F32(breath_ticks) }
+
 pub fn Source.is_resting(self) -> Bool {
   // At 30 ticks a second, that's half a second of steam, and then one or two seconds of none.
   claim if @rhythm_ticks >= 1 {
