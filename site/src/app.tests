@@ -543,3 +543,34 @@ test "in any window, the words and controls keep clear of each other and of the 
 
   expect clashes == []
 }
+
+fn brightness_of(tab: BrowserTab, places: [Vec2]) -> Int {
+  places.map(at => color_at(tab, at)).sum(color => color.r + color.g + color.b)
+}
+
+test "the grate and a basket glow as they breathe out, and no steam shows between breaths" {
+  set_time_limit(4m)
+  tab = open_street()
+  for key in ["r", "r", "r", "j", "shift+r", "shift+r", "shift+r"] { tab.press(key) }
+  (grate, basket) = (vec2(-52.8, -14.3), vec2(8, -33))
+  props = [grate, basket].map(at => line_of(at - vec2(3, 0), at + vec2(3, 0)))
+
+  // The 83rd tick is in the middle of the second breath, and the 143rd is late in the rest after
+  // it.
+  skip(tab, 2625ms)
+  lit = props.map(places => brightness_of(tab, places))
+  skip(tab, 1875ms)
+  for k, places in props { expect lit[k] * 2 > brightness_of(tab, places) * 3 }
+
+  var twin = twin_so_far().0
+  twin.toggle_rival(:jasmine)
+  twin.choose_rhythm(:jasmine, :slow)
+  for _ in 0..143 { twin.tick() }
+
+  // The first breath is left out, since it has drifted in among the violet steam.
+  puffs = twin.plumes[2].puffs.filter(puff => puff.age < 2.5)
+  wisps = puffs.filter(puff => puff.strength() > 0.99).map(puff => puff.at)
+  gap = puffs.filter(puff => 0.5 < puff.age < 1.3).map(puff => puff.at)
+  expect share_of(tab, some_of(wisps), is_green) > 0.7
+  expect share_of(tab, some_of(gap), is_green) < 0.15
+}
