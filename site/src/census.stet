@@ -1,12 +1,14 @@
 // The figures that the page shows about the whole swarm.
+import ./chart { Chart }
 import ./moth { Moth }
 import ./scent { Scent }
 import ./world { World }
 
 pub data Ledger { drunk: Int, carried: Int, burned: Int }
 
-// `moths` counts those that are following this scent, or drinking at its source.
-pub data Following { key scent: Scent, moths: Int }
+// `moths` counts those that are following this scent, or drinking at its source, and `chart` has
+// the gaps that they expect of it.
+pub data Following { key scent: Scent, moths: Int, chart: Chart }
 
 // There's a `following` for each scent that has a source. `lean` is the breeze's, in degrees.
 pub data Census { ledger: Ledger, following: List<Following>, lean: Int }
@@ -18,19 +20,26 @@ pub fn take_of(world: World) -> Census {
   claim result.ledger.drunk == result.ledger.carried + result.ledger.burned
   claim every entry in result.following {
     entry.moths == world.moths.count(moth => moth.mind.search.trail == entry.scent)
+      and entry.chart.bars.sum() == entry.moths
   }
 
   Census {
     ledger: ledger_of(world.moths),
-    following: Scent.all.filter(scent => world.has(scent)).map(scent => Following {
-      scent,
-      moths: world.moths.count(moth => moth.mind.search.trail == scent),
-    }),
+    following: Scent.all
+      .filter(scent => world.has(scent))
+      .map(scent => following_of(world.moths, scent)),
     lean: world.wind.lean.to_degrees().round().to_int_clamped(),
   }
 }
 
 pub fn Census.has(self, scent: Scent) -> Bool { @following.any(entry => entry.scent == scent) }
+
+fn following_of(moths: [Moth], scent: Scent) -> Following {
+  gaps = moths
+    .filter(moth => moth.mind.search.trail == scent)
+    .map(moth => moth.mind.search.usual_gap(scent))
+  Following { scent, moths: gaps.size, chart: chart.of(gaps) }
+}
 
 // Each figure is added up by itself, and they still balance.
 fn ledger_of(moths: [Moth]) -> Ledger {

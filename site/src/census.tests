@@ -1,3 +1,5 @@
+import ./search { Gap }
+
 test "the ledger balances at every tick, and what's drunk and burned only grows" {
   var world = World.new(1.6, 1, moths: 200), last = take_of(world).ledger
   start = copy last
@@ -11,4 +13,59 @@ test "the ledger balances at every tick, and what's drunk and burned only grows"
   }
 
   expect start.burned == 0 and last.drunk > start.drunk
+}
+
+fn run_for(edit world: World, seconds: Int) {
+  for _ in 0..seconds * 30 { world.tick() }
+}
+
+test "each chart has the gaps that its own followers expect of its own scent" {
+  var world = World.new(1.6, 1, moths: 300)
+  world.toggle_rival(:jasmine)
+  expect take_of(world).following.map(entry => entry.chart.median) == [none, none]
+
+  run_for(edit world, 20)
+  following = take_of(world).following
+  expect following.map(entry => entry.scent) == [Scent.violet, Scent.jasmine]
+  for entry in following {
+    var gaps = List<Gap>()
+    for moth in world.moths {
+      hunt = moth.mind.search
+      if hunt.trail == entry.scent { gaps.push(hunt.usual_gaps[Int(entry.scent)]) }
+    }
+
+    expect gaps.size > 10 and entry.moths == gaps.size and entry.chart == chart.of(gaps)
+  }
+}
+
+// The whole swarm in a 16:9 window, as the page first shows it.
+fn opening_street() -> World {
+  var world = World.new(1.7777778, 1)
+  run_for(edit world, 5)
+  world
+}
+
+fn medians(world: World) -> List<F64> {
+  take_of(world).following.map(entry => F64(entry.chart.median else panic("no followers")) / 30.0)
+}
+
+test "the swarm learns in a minute that the grate is Slow, and in another that it's Steady" {
+  set_time_limit(4m)
+  var world = opening_street()
+  world.choose_rhythm(:violet, :slow)
+  run_for(edit world, 60)
+  expect medians(world)[0] >= 0.8
+  world.choose_rhythm(:violet, :steady)
+  run_for(edit world, 60)
+  expect medians(world)[0] <= 0.5
+}
+
+test "the swarm learns a Steady grate and a Slow jasmine at the same time" {
+  set_time_limit(4m)
+  var world = opening_street()
+  world.choose_rhythm(:violet, :steady)
+  world.toggle_rival(:jasmine)
+  world.choose_rhythm(:jasmine, :slow)
+  run_for(edit world, 90)
+  expect medians(world)[1] >= medians(world)[0] * 1.5
 }

@@ -148,6 +148,19 @@ test "the band of tracks narrows toward a rival too" {
   expect mean(near.map(leg => leg.aside)) < mean(far.map(leg => leg.aside)) * 0.6
 }
 
+test "the zigzags after a Slow jasmine are much wider than those after a Steady grate" {
+  set_time_limit(3m)
+  var world = World.new(1.7777778, 1, moths: 600)
+  world.choose_rhythm(:violet, :steady)
+  world.toggle_rival(:jasmine)
+  world.choose_rhythm(:jasmine, :slow)
+  run_for(edit world, 60)
+  var twin = copy world
+  violet = zigzag_legs(edit world, world.grate()).map(leg => leg.width)
+  jasmine = zigzag_legs(edit twin, twin.rivals()[0]).map(leg => leg.width)
+  expect mean(jasmine) > mean(violet) * 1.5
+}
+
 test "after the breeze is turned, old moths surge and sweep by the new one, and find the grate" {
   set_time_limit(3m)
   var world = World.new(1.6, 1, moths: 300)
