@@ -18,7 +18,7 @@ canvas { position: fixed; inset: 0; width: 100%; height: 100%; touch-action: non
 .scent-jasmine { --scent: #7fe3d0; }
 
 /* The pointer goes through the words to the street. */
-main > header, aside, .notice {
+main > header, aside, .figures, .notice {
   position: fixed;
   pointer-events: none;
   user-select: none;
@@ -30,15 +30,17 @@ h1 { margin: 0; font-size: 1.9rem; font-style: italic; font-weight: 400; color: 
 header p { margin: 0.3rem 0 0; font-size: 0.85rem; color: var(--faint-ink); }
 .notice { inset: 45% 0 auto; text-align: center; }
 
-aside { bottom: 1rem; width: 12rem; padding: 0.6rem 0.8rem; border-radius: 0.7rem; font-size: 0.78rem; background: var(--glass); }
+aside { width: 12rem; }
+aside, .rhythms { padding: 0.6rem 0.8rem; border-radius: 0.7rem; font-size: 0.78rem; background: var(--glass); }
 aside dl { display: block; margin: 0; }
 aside dl + dl { margin-top: 0.4rem; }
 aside div { display: flex; justify-content: space-between; gap: 0.5rem; white-space: nowrap; }
 aside dt, aside dd { margin: 0; font: inherit; color: var(--scent, var(--faint-ink)); }
 aside dd { font-variant-numeric: tabular-nums; }
 
-.tally { right: 1rem; }
-.moth { left: var(--edge); top: 8.5rem; bottom: auto; }
+.figures { inset: 1rem 1rem 1rem auto; display: flex; flex-direction: column-reverse; justify-content: space-between; align-items: end; gap: 0.5rem; }
+.tally { position: static; }
+.moth { left: var(--edge); top: 8.5rem; }
 .moth h2 { margin: 0; font-size: 1rem; font-style: italic; font-weight: 400; }
 .moth p { margin: 0; }
 .moth svg { display: block; width: 100%; margin: 0.4rem 0; border-radius: 2px; background: rgb(255 255 255 / 0.07); }
@@ -48,6 +50,19 @@ aside dd { font-variant-numeric: tabular-nums; }
 .memories div { display: block; flex: auto; padding: 0.1rem 0; border-radius: 0.35rem; text-align: center; line-height: 1.25; }
 .memories [aria-current="true"] { background: color-mix(in srgb, var(--scent) 20%, transparent); box-shadow: inset 0 0 0 1px var(--scent); }
 .moth dl + dl { margin-top: 0.15rem; }
+
+.rhythms { width: 15.5rem; }
+.rhythms h2 { margin: 0; font: inherit; font-size: 0.72rem; color: var(--faint-ink); }
+.source { display: grid; grid-template-columns: 1fr 7.5rem; margin-top: 0.5rem; color: var(--scent); }
+.source h3, .source p, .source figure { margin: 0; font: inherit; color: inherit; }
+.source p { color: var(--faint-ink); }
+.source b { font-weight: 400; font-variant-numeric: tabular-nums; color: var(--scent); }
+.source svg { display: block; width: 100%; height: 1.75rem; border-bottom: 1px solid rgb(255 255 255 / 0.25); fill: var(--scent); }
+.source figcaption { display: flex; justify-content: space-between; margin: 0; font-size: 0.62rem; line-height: 1.3; color: var(--faint-ink); }
+.source figcaption span { display: flex; justify-content: center; width: 0; white-space: nowrap; }
+.choices { grid-column: span 2; display: flex; margin: 0.1rem -0.3rem 0; pointer-events: auto; }
+.choices button { flex: 1; min-height: 1.6rem; padding: 0; border-radius: 2rem; font-size: 0.72rem; color: var(--faint-ink); }
+.choices [aria-pressed="true"] { color: var(--ink); background: color-mix(in srgb, var(--scent) 24%, transparent); }
 
 .toolbar {
   position: fixed;
@@ -75,7 +90,7 @@ dialog h2 { font-style: italic; font-weight: 400; outline: none; }
 
 /* The figures move up out of the toolbar's way. */
 @media (max-width: 1000px), (max-height: 480px) {
-  .tally { top: 1rem; bottom: auto; }
+  .figures { flex-direction: column; justify-content: start; }
 }
 
 @media (max-width: 640px) {

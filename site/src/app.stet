@@ -4,6 +4,7 @@ import shading { Vec2, vec2 }
 import extra/gestures
 import ./help
 import ./readouts
+import ./rhythm_panel { RhythmPanel }
 import ./stage
 import ./toolbar { Toolbar }
 
@@ -14,7 +15,10 @@ view Page() {
     if stage.lacks_gpu {
       <p class="notice">"This page needs WebGPU."</p>
     } else if stage.latest_census is some(census) {
-      <readouts.Tally census={census}/>
+      <div class="figures">
+        <readouts.Tally census={census}/>
+        <RhythmPanel census={census}/>
+      </div>
       if stage.latest_portrait is some(moth) { <readouts.MothCard moth={moth}/> }
       <Toolbar census={census}/>
     }

@@ -194,7 +194,7 @@ test "whatever other fingers do, a drag belongs to the finger that began it" {
 
     skip(tab, 750ms)
     expect has_grate_at(tab, grate)
-    expect tab.value("Breeze") == "60" and tab.count(css("[aria-pressed=true]")) == 0
+    expect tab.value("Breeze") == "60" and tab.count(css(".toolbar [aria-pressed=true]")) == 0
   }
 }
 
@@ -349,7 +349,7 @@ test "the toolbar hangs a rival and takes it down" {
   tab.click("Jasmine")
   wait(125ms)
   expect tab.texts(css(".following dt")) == ["After violet", "After jasmine"]
-  expect tab.texts(css("[aria-pressed=true]")) == ["Jasmine"]
+  expect tab.texts(css(".toolbar [aria-pressed=true]")) == ["Jasmine"]
   tab.click("Jasmine")
   wait(125ms)
   expect tab.texts(css(".following dt")) == ["After violet"]
@@ -410,7 +410,7 @@ test "the keys move the grate, hang a rival, send a gust and open the help" {
   for key in ["p", "right", "right", "right", "left", "h", "g"] { tab.press(key) }
   skip(tab, 1s)
   expect has_grate_at(tab, vec2(-36.8, -15))
-  expect tab.texts(css("[aria-pressed=true]")) == ["Honeysuckle"]
+  expect tab.texts(css(".toolbar [aria-pressed=true]")) == ["Honeysuckle"]
   expect tab.value("Breeze") != "60"
 
   tab.press("?")
@@ -466,11 +466,11 @@ test "however long a key is held, it switches once, while an arrow goes on movin
   for repeats in 1..=4 {
     for key in ["h", "j", "f", "p"] { hold(tab, key, repeats) }
     wait(125ms)
-    expect tab.count(css("[aria-pressed=true]")) == 3 and tab.is_visible("Play")
+    expect tab.count(css(".toolbar [aria-pressed=true]")) == 3 and tab.is_visible("Play")
 
     for key in ["p", "h", "j", "f"] { hold(tab, key, repeats) }
     wait(125ms)
-    expect tab.count(css("[aria-pressed=true]")) == 0 and tab.is_visible("Pause")
+    expect tab.count(css(".toolbar [aria-pressed=true]")) == 0 and tab.is_visible("Pause")
   }
 
   hold(tab, "right", 3)
@@ -573,4 +573,95 @@ test "the grate and a basket glow as they breathe out, and no steam shows betwee
   gap = puffs.filter(puff => 0.5 < puff.age < 1.3).map(puff => puff.at)
   expect share_of(tab, some_of(wisps), is_green) > 0.7
   expect share_of(tab, some_of(gap), is_green) < 0.15
+}
+
+// This window has room for the charts, and the same shape as `twin_so_far` has.
+fn open_wide_street() -> BrowserTab {
+  tab = open_street()
+  tab.set_gpu_drawing(false)
+  tab.resize(1040, 650)
+  tab
+}
+
+fn choice(scent: Str, rhythm: Str) -> Text { css(".source.scent-{scent} button", text: rhythm) }
+
+fn chosen_rhythms(tab: BrowserTab) -> List<Text> { tab.texts(css(".choices [aria-pressed=true]")) }
+
+test "a scent's chart and median are those of its followers, and a dash until it has some" {
+  set_time_limit(4m)
+  tab = open_street()
+  tab.set_gpu_drawing(false)
+  tab.click("Pause")
+  tab.resize(1040, 650)
+  wait(1s)
+  followers = twin_so_far().0.moths.filter(moth => moth.mind.search.trail == :violet)
+  gaps = followers.map(moth => moth.mind.search.usual_gaps[0]).sorted()
+  median = F64(gaps[(gaps.size - 1) / 2]) / 30.0
+  expect tab.texts(css(".source p")) == ["median {median.to_fixed(2)} s"]
+
+  counts = List.filled_by(15, k => gaps.count(gap => k * 6 < gap <= k * 6 + 6))
+  (bars, tallest) = (tab.bounding_boxes(css(".source rect")), counts.max() else 0)
+  expect bars.size == 15
+  for k, count in counts {
+    expect bars[k].height.is_near(28.0 * F64(count) / F64(tallest), 1.0)
+    expect (bars[k].height > 0.0) == (count > 0) and (k == 0 or bars[k].x > bars[k - 1].x)
+  }
+
+  // At this rate a frame has no tick in it, so no moth has had time to smell the new basket.
+  tab.set_frame_rate(240)
+  wait(130ms)
+  tab.click("Honeysuckle")
+  wait(9ms)
+  expect tab.texts(css(".source h3")) == ["Violet", "Honeysuckle"]
+  expect tab.texts(css(".source b"))[1] == "–"
+}
+
+test "a click chooses one source's rhythm, and it lasts through a move and a new window" {
+  set_time_limit(4m)
+  tab = open_wide_street()
+  for key in ["j", "h"] { tab.press(key) }
+  wait(125ms)
+  expect chosen_rhythms(tab) == ["Natural", "Natural", "Natural"]
+  for (scent, rhythm) in [("violet", "Slow"), ("honeysuckle", "Steady"), ("jasmine", "Pulsing")] {
+    tab.click(choice(scent, rhythm))
+  }
+
+  for key in ["right", "shift+up"] { tab.press(key) }
+  tab.resize(700, 900)
+  wait(500ms)
+  expect chosen_rhythms(tab) == ["Slow", "Steady", "Pulsing"]
+}
+
+test "choosing a rhythm ends a pause, and keeps the exposure" {
+  set_time_limit(4m)
+  tab = open_street()
+  tab.click("Pause")
+  tab.resize(800, 600)
+  tab.click(choice("violet", "Slow"))
+  wait(125ms)
+  expect tab.is_visible("Pause") and chosen_rhythms(tab) == ["Slow"]
+  expect share_of(tab, some_of(twin_so_far().1.filter(at => at.x < 35)), is_golden) > 0.6
+}
+
+test "R and Shift+R count once however long they're held, and a basket starts again on Natural" {
+  set_time_limit(4m)
+  tab = open_wide_street()
+  tab.press("shift+r")
+  wait(125ms)
+  expect chosen_rhythms(tab) == ["Natural"]
+
+  tab.click("Honeysuckle")
+  tab.key_down("shift")
+  hold(tab, "r", 10)
+  tab.key_up("shift")
+  wait(125ms)
+  expect chosen_rhythms(tab) == ["Natural", "Steady"]
+
+  for key in ["h", "h"] { tab.press(key) }
+  for expected in ["Steady", "Pulsing", "Slow", "Natural"] {
+    tab.press("p")
+    hold(tab, "r", 10)
+    wait(125ms)
+    expect chosen_rhythms(tab) == [expected, "Natural"] and tab.is_visible("Pause")
+  }
 }

@@ -1,14 +1,16 @@
 // The figures that the page shows about the whole swarm.
 import ./chart { Chart }
 import ./moth { Moth }
+import ./rhythm { Rhythm }
 import ./scent { Scent }
+import ./source { Source }
 import ./world { World }
 
 pub data Ledger { drunk: Int, carried: Int, burned: Int }
 
 // `moths` counts those that are following this scent, or drinking at its source, and `chart` has
 // the gaps that they expect of it.
-pub data Following { key scent: Scent, moths: Int, chart: Chart }
+pub data Following { key scent: Scent, rhythm: Rhythm, moths: Int, chart: Chart }
 
 // There's a `following` for each scent that has a source. `lean` is the breeze's, in degrees.
 pub data Census { ledger: Ledger, following: List<Following>, lean: Int }
@@ -25,20 +27,21 @@ pub fn take_of(world: World) -> Census {
 
   Census {
     ledger: ledger_of(world.moths),
-    following: Scent.all
-      .filter(scent => world.has(scent))
-      .map(scent => following_of(world.moths, scent)),
+    following: world.sources
+      .sorted_by(source => Int(source.scent))
+      .map(source => following_of(world.moths, source)),
     lean: world.wind.lean.to_degrees().round().to_int_clamped(),
   }
 }
 
 pub fn Census.has(self, scent: Scent) -> Bool { @following.any(entry => entry.scent == scent) }
 
-fn following_of(moths: [Moth], scent: Scent) -> Following {
+fn following_of(moths: [Moth], source: Source) -> Following {
+  scent = source.scent
   gaps = moths
     .filter(moth => moth.mind.search.trail == scent)
     .map(moth => moth.mind.search.usual_gap(scent))
-  Following { scent, moths: gaps.size, chart: chart.of(gaps) }
+  Following { scent, rhythm: source.rhythm, moths: gaps.size, chart: chart.of(gaps) }
 }
 
 // Each figure is added up by itself, and they still balance.

@@ -73,7 +73,8 @@ pub view Help() {
       <p>
         "Each source breathes in a rhythm that you can choose. Natural is uneven, and Steady is unbroken. "
         "Pulsing is half a second of steam and then one second of none, and Slow waits for two seconds. "
-        "A moth remembers the gaps in each scent separately, so the slower a source breathes, the wider its followers sweep."
+        "A moth remembers the gaps in each scent separately, so the slower a source breathes, the wider its followers sweep. "
+        "Each scent's chart shows the gaps that its followers expect."
       </p>
       <shortcuts.Sheet commands={commands}/>
       <footer>

@@ -3,7 +3,7 @@ import ./mind { Mind }
 import ./scent { Scent }
 import ./search { Search }
 import ./spotlight { Mark, Spotlight }
-import ./street { ticks_per_second }
+import ./street { as_seconds, ticks_per_second }
 import ./world { World }
 
 // The strip of whiffs goes back this many ticks.
@@ -34,8 +34,6 @@ pub fn of(spotlight: Spotlight, world: World) -> Portrait {
     whiffs: whiffs_in(spotlight.track),
   }
 }
-
-fn as_seconds(ticks: Int) -> Text { "{(F64(ticks) / F64(ticks_per_second)).to_fixed(2)} s" }
 
 fn memories_of(search: Search) -> List<Memory> {
   Scent.all.map(scent => Memory {

@@ -3,6 +3,7 @@ import browser
 import shading { Vec2 }
 import ./draw/picture { Picture }
 import ./hand { Hand }
+import ./rhythm { Rhythm }
 import ./scent { Scent }
 import ./spotlight { Spotlight }
 import ./street { tick_seconds, ticks_per_second }
@@ -22,6 +23,7 @@ pub type Order =
   | tap(Vec2)
   | nudge_grate(by: Vec2)
   | nudge_basket(by: Vec2)
+  | choose_rhythm(Scent, Rhythm)
   | next_grate_rhythm
   | next_basket_rhythm
   | gust
@@ -59,6 +61,7 @@ pub fn Show.obey(edit self, order: Order) {
     :tap(uv) => hand.tap(edit @world, uv)
     :nudge_grate(by) => @world.nudge_grate(by)
     :nudge_basket(by) => @world.nudge_basket(by)
+    :choose_rhythm(scent, chosen) => @world.choose_rhythm(scent, chosen)
     :next_grate_rhythm => @world.next_grate_rhythm()
     :next_basket_rhythm => @world.next_basket_rhythm()
     :gust => @world.gust()

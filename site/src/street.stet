@@ -10,6 +10,8 @@ pub const curb_y: F32 = -23.5
 pub const ticks_per_second = 30
 pub const tick_seconds: F32 = 1 / F32(ticks_per_second)
 
+pub fn as_seconds(ticks: Int) -> Text { "{(F64(ticks) / F64(ticks_per_second)).to_fixed(2)} s" }
+
 // The part of the street that a window shows. `aspect` is its width over its height. A tall window
 // sees more sky, so that there's still room across it for a plume.
 pub fn view_for(aspect: F32) -> Camera2d {
@@ -28,5 +30,6 @@ pub fn place_at(view: Camera2d, uv: Vec2) -> Vec2 { view.top_left + uv * view.si
 
 pub fn uv_of(view: Camera2d, at: Vec2) -> Vec2 { (at - view.top_left) / view.size }
 
+expect as_seconds(12) == "0.40 s" and as_seconds(7) == "0.23 s"
 expect place_at(view_for(2), vec2(0.75, 0.25)) == vec2(50, -75)
 expect uv_of(view_for(0.5), vec2(-19, -38)) == vec2(0.25, 0.75)
