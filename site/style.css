@@ -38,7 +38,7 @@ aside div { display: flex; justify-content: space-between; gap: 0.5rem; white-sp
 aside dt, aside dd { margin: 0; font: inherit; color: var(--scent, var(--faint-ink)); }
 aside dd { font-variant-numeric: tabular-nums; }
 
-.figures { inset: 1rem 1rem 1rem auto; display: flex; flex-direction: column-reverse; justify-content: space-between; align-items: end; gap: 0.5rem; }
+.figures { inset: 1rem 1rem 1rem auto; display: flex; flex-direction: column-reverse; align-items: end; gap: 0.5rem; }
 .tally { position: static; }
 .moth { left: var(--edge); top: 8.5rem; }
 .moth h2 { margin: 0; font-size: 1rem; font-style: italic; font-weight: 400; }
@@ -63,6 +63,14 @@ aside dd { font-variant-numeric: tabular-nums; }
 .choices { grid-column: span 2; display: flex; margin: 0.1rem -0.3rem 0; pointer-events: auto; }
 .choices button { flex: 1; min-height: 1.6rem; padding: 0; border-radius: 2rem; font-size: 0.72rem; color: var(--faint-ink); }
 .choices [aria-pressed="true"] { color: var(--ink); background: color-mix(in srgb, var(--scent) 24%, transparent); }
+.unfold { display: none; border: 1px solid rgb(201 164 255 / 0.16); border-radius: 2rem; font-size: 0.78rem; color: var(--ink); background: var(--glass); pointer-events: auto; }
+
+/* It opens over the words at the top, since under its button it would hide the street, or scroll. */
+.unfolded { display: none; inset: 0.5rem 0.5rem auto auto !important; max-height: none !important; pointer-events: auto; }
+.unfolded > * { width: auto; max-height: calc(100dvh - 1rem); padding: 0; border-radius: 0.7rem; background: #121024; }
+.unfolded .rhythms { width: 16.5rem; background: none; }
+.unfolded .fold { position: absolute; top: 0; right: 0; color: var(--ink); }
+.unfolded .choices button { min-height: 2rem; }
 
 .toolbar {
   position: fixed;
@@ -90,7 +98,14 @@ dialog h2 { font-style: italic; font-weight: 400; outline: none; }
 
 /* The figures move up out of the toolbar's way. */
 @media (max-width: 1000px), (max-height: 480px) {
-  .figures { flex-direction: column; justify-content: start; }
+  .figures { flex-direction: column; }
+}
+
+/* The charts and choices fold away behind their button. */
+@media (max-width: 640px), (max-height: 480px), (max-width: 1000px) and (max-height: 560px) {
+  .figures > .rhythms { display: none; }
+  .unfold { display: inline-flex; }
+  .unfolded { display: block; }
 }
 
 @media (max-width: 640px) {
@@ -104,6 +119,7 @@ dialog h2 { font-style: italic; font-weight: 400; outline: none; }
 
 @media (max-width: 400px) {
   .moth { top: 10rem; }
+  .unfolded .rhythms { width: calc(100vw - 1rem - 2px); }
 }
 
 @media (max-width: 640px), (max-height: 480px) {

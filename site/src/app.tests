@@ -524,12 +524,20 @@ test "in any window, the words and controls keep clear of each other and of the 
   wait(125ms)
 
   var clashes = List<Text>()
-  for width in [320, 360, 480, 568, 640, 641, 667, 844, 1000, 1001, 1440] {
-    for height in [320, 375, 430, 480, 481, 568, 900] {
+  for width in [320, 360, 380, 401, 480, 568, 640, 641, 667, 844, 1000, 1001, 1440] {
+    for height in [320, 361, 375, 430, 480, 481, 561, 568, 740, 900] {
       if max(width, height) < 568 { continue }
       tab.resize(width, height)
       var boxes: List<(Str, BoundingBox)> = [("grate", first_grate(tab, width, height))]
-      for name in ["header", ".tally", ".moth", ".toolbar"] {
+      is_folded = tab.is_visible(css(".unfold"))
+      expect is_folded != tab.is_visible(css(".rhythms"))
+      for name in [
+        "header",
+        ".tally",
+        ".moth",
+        ".toolbar",
+        if is_folded { ".unfold" } else { ".rhythms" },
+      ] {
         box = tab.bounding_box(css(name))
         expect 0.0 <= box.x <= F64(width) - box.width and 0.0 <= box.y <= F64(height) - box.height
         for (other, its_box) in boxes {
@@ -663,5 +671,39 @@ test "R and Shift+R count once however long they're held, and a basket starts ag
     hold(tab, "r", 10)
     wait(125ms)
     expect chosen_rhythms(tab) == [expected, "Natural"] and tab.is_visible("Pause")
+  }
+}
+
+fn is_inside(inner: BoundingBox, outer: BoundingBox) -> Bool {
+  outer.x <= inner.x <= outer.x + outer.width - inner.width
+    and outer.y <= inner.y <= outer.y + outer.height - inner.height
+}
+
+test "on a phone the charts unfold whole, and a finger can choose every source's rhythm" {
+  set_time_limit(4m)
+  tab = open_street()
+  tab.set_gpu_drawing(false)
+  for key in ["h", "j", "f"] { tab.press(key) }
+  for (width, height, rhythm) in [(320, 568, "Slow"), (380, 740, "Steady"), (667, 375, "Pulsing")] {
+    tab.resize(width, height)
+    wait(125ms)
+    expect not tab.is_visible(css(".source"))
+    tab.tap("Rhythms")
+    wait(250ms)
+
+    panel = tab.bounding_box(css(".unfolded"))
+    expect is_inside(panel, tab.bounding_box(css("canvas")))
+    charts = tab.bounding_boxes(css(".unfolded figure"))
+    buttons = tab.bounding_boxes(css(".unfolded .choices button"))
+    expect charts.size == 3 and charts.all(box => is_inside(box, panel) and box.width >= 120.0)
+    expect buttons.size == 12 and buttons.all(box => is_inside(box, panel) and box.height >= 32.0)
+
+    for scent in ["violet", "honeysuckle", "jasmine"] {
+      tab.tap(css(".unfolded .scent-{scent} button", text: rhythm))
+    }
+
+    wait(125ms)
+    expect chosen_rhythms(tab) == [rhythm, rhythm, rhythm]
+    tab.tap("Fold away")
   }
 }

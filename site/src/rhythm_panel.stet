@@ -1,4 +1,6 @@
 // For each source, a choice of rhythm, and a chart of what the moths have made of it.
+import icons { Icon }
+import widgets/menus
 import ./census { Census, Following }
 import ./chart { Chart }
 import ./rhythm { Rhythm }
@@ -8,7 +10,20 @@ import ./street
 // The tallest bar is this high, in the chart's own units.
 const chart_height = 28
 
+// The style sheet shows one of these: the sources, or in a small window, a button that opens them.
 pub view RhythmPanel(census: Census) {
+  <Sources census={census}/>
+  <menus.Popover class="ghost unfold" popup_label="Rhythms and charts" popup_class="unfolded">
+    view label() { <Icon name={icons.chart_column}/> "Rhythms" }
+    <Sources census={census}/>
+    // A tap outside closes it too, but also reaches the street.
+    <button class="ghost icon fold" aria-label="Fold away" on.click={menus.close_popover()}>
+      <Icon name={icons.x}/>
+    </button>
+  </menus.Popover>
+}
+
+view Sources(census: Census) {
   <section class="rhythms" aria-label="Rhythms">
     <h2>"Rhythms, and the gaps that moths expect"</h2>
     for entry in census.following { <SourceRow entry={entry}/> }
