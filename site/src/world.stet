@@ -53,12 +53,19 @@ pub fn World.new(aspect: F32, seed: u32, moths: Size = moth_count) -> World {
 }
 
 pub fn World.resize(edit self, aspect: F32) {
-  claim identical(@moths, old @moths)
+  claim identical(@moths, old @moths) and keeps_rhythms(old @sources, @sources)
 
   @view = street.view_for(aspect)
   @wind.resize(@view, u32.wrap(@ticks))
   @air = Air.new(@view)
   for edit source in @sources { source.stay_in(@view) }
+}
+
+// Each source has the rhythm that it had, and is just as far through it.
+spec fn keeps_rhythms(before: [Source], after: [Source]) -> Bool {
+  after.size == before.size and every k, was in before {
+    after[k].rhythm == was.rhythm and after[k].rhythm_ticks == was.rhythm_ticks
+  }
 }
 
 pub fn World.source_near(self, at: Vec2) -> Source? {
@@ -69,6 +76,7 @@ pub fn World.source_near(self, at: Vec2) -> Source? {
 
 pub fn World.move_source(edit self, scent: Scent, to: Vec2) {
   claim identical(self, World { ..old self, sources: @sources })
+  claim keeps_rhythms(old @sources, @sources)
 
   for edit source in @sources {
     if source.scent == scent { source.move_to(to, @view) }
