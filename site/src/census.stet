@@ -37,6 +37,15 @@ pub fn take_of(world: World) -> Census {
 pub fn Census.has(self, scent: Scent) -> Bool { @following.any(entry => entry.scent == scent) }
 
 fn following_of(moths: [Moth], source: Source) -> Following {
+  // A bar counts the followers of this scent, by what they expect of this scent.
+  claim result.scent == source.scent and result.rhythm == source.rhythm
+  claim every k, bar in result.chart.bars {
+    bar == moths.count(
+      moth => moth.mind.search.trail == source.scent
+        and k * 6 < moth.mind.search.usual_gap(source.scent) <= k * 6 + 6
+    )
+  }
+
   scent = source.scent
   gaps = moths
     .filter(moth => moth.mind.search.trail == scent)
