@@ -5,13 +5,18 @@ Violet steam rises from a grate in a night street, and 3,000 moths search for it
 - **Drag the grate,** or tap the road to call it there.
 - **Tap the air** to hang a basket of honeysuckle, and then one of jasmine. You can drag those too.
 - **Sweep through the air** to stir up eddies. Keep sweeping one way, and the whole breeze turns.
-- **Follow a moth** to see its track, its whiffs and the gap that it has learned.
+- **Choose a rhythm** for a source, and watch its chart and the zigzags answer. In a small window the choices and charts are behind the Rhythms button.
+- **Follow a moth** to see its track, its whiffs and the gap that it has learned for each scent.
 
 The toolbar also pauses the street and starts a new exposure, and `?` lists the keys. The arrows move the grate, and with Shift they move the newest basket. It's written in Stet, and needs a browser that has WebGPU.
 
     stet run      # serves it at http://127.0.0.1:8080
     stet prove    # proves the claims
     stet test     # runs the tests, some of them in Chromium
+
+## A question for the owner
+
+**Should choosing the rhythm that a source already has end a pause?** The ticket says both that it changes nothing and that choosing a rhythm ends a pause. Here the source goes on as it was, and the street plays. Shift+R with no basket ends a pause too, as Shift and an arrow does.
 
 ## What the owner has settled
 
@@ -39,7 +44,7 @@ Each source has a rhythm. It starts on Natural, and so does a basket that's hung
 
 ## The rules
 
-A proof here covers every input, but says nothing about a call that panics. No rule is checked at run time.
+A proof here covers every input, but says nothing about a call that panics. No rule is checked at run time. The proofs hold under every rhythm.
 
 ### A moth never steers by a source that it hasn't smelled
 
@@ -59,8 +64,8 @@ The proofs leave out where the viewer stirs the wind, and so where the gust key 
 Proved, with a sweep's width measured by how long it lasts:
 - A whiff ends the sweep, and makes a searching moth surge unless its fuel runs out in that tick.
 - Without a whiff, each sweep is longer than the last and goes the other way.
-- Each gap that ends in a whiff, or in giving up, moves the moth's expected gap a quarter of the way toward it. A gap of over three seconds counts as three. What it has learned lasts through meals, falls and the edges of the street.
-- Sweep for sweep, a moth that expects longer gaps never sweeps narrower.
+- Each gap that ends in a whiff, or in giving up, moves the gap that the moth expects of the scent it was following a quarter of the way toward it. A gap of over three seconds counts as three. What it has learned lasts through meals, falls and the edges of the street.
+- Sweep for sweep, a moth that expects longer gaps of the scent it's following never sweeps narrower. What it expects of the others makes no difference.
 
 Proved of its flight, in winds of up to 1,000 units a second, where the breeze is about 10:
 - A surge aims into the wind that the moth feels. Every sweep aims across that wind at the same speed, whatever the moth has learned. Both need it to feel a wind of at least 0.1.
@@ -69,7 +74,7 @@ Proved of its flight, in winds of up to 1,000 units a second, where the breeze i
 
 Only tested, by measuring the tracks: that longer sweeps come out wider once the turns are counted, that a whiff turns a moth upwind within a sixth of a second, and that old moths find the grate after the breeze is turned.
 
-The narrowing toward a source is only tested too. Most of it is in the band that the tracks fill, which is about half as wide near the grate as far downwind. A single leg of a zigzag is only a little narrower there, and moths that overshoot sweep wide on the upwind side. For a rival, only the band is tested.
+The narrowing toward a source is only tested too, and only on Natural. Most of it is in the band that the tracks fill, which is about half as wide near the grate as far downwind. A single leg of a zigzag is only a little narrower there, and moths that overshoot sweep wide on the upwind side. For a rival, only the band is tested.
 
 ### Fuel drunk always equals fuel carried plus fuel burned, in whole drops
 
@@ -83,9 +88,29 @@ Only tested: that a moth usually stays on its source until it's full, that the p
 
 ### What a moth expects of a scent changes only through a gap that it flew while following that scent
 
-No choice of rhythm tells a moth anything, except through the steam that reaches it.
+Proved:
+- A moth starts with the same expected gap for all three scents. In a tick, one of them can only change if the moth was following that scent and had lost it, and then only by the gap that it has just flown.
+- A surge is timed by the scent that has just been smelled.
+- Choosing a rhythm changes only that source. It leaves the moths, the wind and the steam in the air as they were, so a moth can only hear of it through what it senses later.
+
+Only tested: that the swarm learns a Slow or a Steady source within a minute, that zigzags after a Slow jasmine are over half as wide again as those after a Steady grate, and that with only the grate, on Natural, the moths fly as they did before there were rhythms. Twin worlds with different rhythms test the whole rule from end to end.
 
 ### A chart's bars add up to the number of that scent's followers
+
+Proved:
+- They add up to the count that "After violet" and the like give, and each bar counts the followers whose expected gap for that scent falls in it.
+- The median of a chart's gaps is the lower middle one, and there's none only if there are no gaps.
+
+Only tested: that the page draws those bars and prints that median, and that a moth's card gives its three gaps and marks the one in use.
+
+### A source keeps to its rhythm
+
+Proved:
+- Counting its ticks from the choice, Pulsing rests for 30 after each 15, and Slow for 60, however many there have been. Natural and Steady never rest.
+- What a source gives off while it rests is never smelled.
+- A new source is Natural. Choosing the rhythm that it has, moving it and resizing the window all leave it just as far through its rhythm.
+
+Only tested: that a source's count goes up once in each of the street's ticks, that there's steam in every tick of a breath and no break in Steady's, that a breath tapers, that a source glows with its breath and shows no steam in between, and all that the buttons and keys do.
 
 ### The rest
 
@@ -106,6 +131,8 @@ The page's tests open it on a GPU, and look in the picture for the street, the g
 - Where two baskets overlap, a moth tastes the one that was hung first. A tap never hangs one on top of another.
 - A paused picture comes back exactly after any change of window. While the street is playing, each change softens the old tracks a little, and crops those that no longer fit.
 - The first finger on the screen carries or stirs, and others do nothing.
+- A source on Natural or Steady is always breathing out, so it glows evenly.
+- A chart is scaled to its tallest bar. A moth that's following no scent has no gap marked on its card.
 - About fifty moths catch the light and leave bright tracks. If they all did, the picture would be a fog.
 
 ## The code
@@ -116,9 +143,9 @@ It's all in site/src. The world moves on the CPU, 30 ticks a second, and the GPU
 |-|-|
 | search, mind, fuel | A moth's rules, in whole numbers, with their claims |
 | moth | Its flight, with its claims. It's handed its senses and the wind, and can't see anything else |
-| wind, plume, air, source, world | The street's air, and what there is to smell in it |
-| hand, spotlight, census, portrait | What the viewer does, and what they're told |
+| wind, plume, air, source, rhythm, world | The street's air, and what there is to smell in it |
+| hand, spotlight, census, chart, portrait | What the viewer does, and what they're told |
 | draw/ | The shaders, starting from picture.stet. There are no images |
-| app, stage, show, toolbar, readouts, help | The page |
+| app, stage, show, toolbar, readouts, rhythm_panel, help | The page |
 
-The page uses Stet's look, icons, tooltips, dialog, shortcuts and gestures. Its few figures are labeled values, so there's no data table.
+The page uses Stet's look, icons, tooltips, dialog, popover, shortcuts and gestures. Its few figures are labeled values, so there's no data table, and Stet has no part for charts. The rhythms are plain buttons, since a select would hide the choices, and it or tabs would take the arrow keys from the grate.
