@@ -7,6 +7,7 @@ Violet steam rises from a grate in a night street, and 3,000 moths search for it
 - **Sweep through the air** to stir up eddies. Keep sweeping one way, and the whole breeze turns.
 - **Choose a rhythm** for a source, and watch its chart and the zigzags answer. In a small window the choices and charts are behind the Rhythms button.
 - **Follow a moth** to see its track, its whiffs and the gap that it has learned for each scent.
+- **Send it to hunt again,** with the button on its card or with A, and watch it use what it has learned.
 
 The toolbar also pauses the street and starts a new exposure, and `?` lists the keys. The arrows move the grate, and with Shift they move the newest basket. It's written in Stet, and needs a browser that has WebGPU.
 
@@ -16,7 +17,7 @@ The toolbar also pauses the street and starts a new exposure, and `?` lists the 
 
 ## A question for the owner
 
-**Should choosing the rhythm that a source already has end a pause?** The ticket says both that it changes nothing and that choosing a rhythm ends a pause. Here the source goes on as it was, and the street plays. Shift+R with no basket ends a pause too, as Shift and an arrow does.
+**Should the fuel that a heavy moth sheds count as burned?** Hunt again leaves a moth at most 1,500 drops, and the ticket doesn't say where the rest goes. Fuel drunk has to equal fuel carried plus fuel burned, so here it's burned on the spot, and the swarm's "burned" goes up by that much.
 
 ## What the owner has settled
 
@@ -24,6 +25,7 @@ The toolbar also pauses the street and starts a new exposure, and `?` lists the 
 - **The gust key aims at the grate's steam.** That makes the wind depend on where the grate is, as it does when a hand sweeps through the steam.
 - **A moth may slip off its meal.** About one in twenty does.
 - **The tracks may be lost with the GPU.** They're kept only there, so if the browser takes it away, as it can after a long sleep, even a paused picture starts a new exposure.
+- **Choosing the rhythm that a source already has ends a pause.** The source goes on as it was.
 
 ## Rhythms, and what the moths learn of them
 
@@ -41,6 +43,17 @@ Each source has a rhythm. It starts on Natural, and so does a basket that's hung
 - R gives the grate its next rhythm, and Shift+R the newest basket. A held key counts once. Any choice ends a pause, and keeps the exposure.
 - A moth expects a separate gap of each scent, and all three start alike. A gap counts toward the scent that it was following when the gap began, whichever scent ends it. Its surges and sweeps are timed by the scent that it's following now.
 - Each scent that has a source has a chart of what its followers expect, in fifteen bars of 0.2 s. A gap on a boundary goes in the lower bar. Beside it is their median, which is the lower middle of an even count, or a dash if there are none.
+
+## Hunt again
+
+The button on the followed moth's card sends it back for another try, and so does A. A held key counts once. It ends a pause, and keeps the exposure.
+
+- The moth is put down at once, where the breeze would carry the grate's steam in six seconds, or else at the nearest place that's five units inside the window.
+- It arrives searching, with no trail, even if it was drinking or drifting away. It burns whatever it carries over 1,500 drops.
+- No other moth changes, and nor does anything that this one expects. A gap that it was in the middle of teaches it nothing.
+- Its white thread and its strip of whiffs start afresh, and no track joins the two places.
+- The spotlight stays on it until it's full or runs dry, and moves on three seconds later.
+- While it's falling or sipping dew, the button is disabled. Then, or with no moth followed, A does nothing, and a pause goes on.
 
 ## The rules
 
@@ -128,6 +141,8 @@ The page's tests open it on a GPU, and look in the picture for the street, the g
 - If it runs dry it falls to the wet street, and sips dew until it can fly. No moth dies.
 - The fuel that it starts with counts as drunk.
 - If it leaves by one edge it comes back by the opposite one, without its trail.
+- Hunt again goes by the breeze as it blows at that moment, without its eddies. Turning the spotlight off and on picks a moth afresh, even in the middle of such a hunt.
+- Shift+R with no basket ends a pause, as Shift and an arrow does.
 - Where two baskets overlap, a moth tastes the one that was hung first. A tap never hangs one on top of another.
 - A paused picture comes back exactly after any change of window. While the street is playing, each change softens the old tracks a little, and crops those that no longer fit.
 - The first finger on the screen carries or stirs, and others do nothing.
