@@ -384,6 +384,20 @@ test "with only the grate, left as it starts, every moth flies as it always has"
   expect fingerprint(world.moths) == before
 }
 
+// This number was taken before a moth could be sent to hunt again.
+test "with rivals, rhythms and a gust, every moth flies as it always has" {
+  set_time_limit(3m)
+  var world = World.new(1.6, 1, moths: 300)
+  for (scent, chosen) in [(Scent.honeysuckle, Rhythm.pulsing), (Scent.jasmine, Rhythm.slow)] {
+    world.toggle_rival(scent)
+    world.choose_rhythm(scent, chosen)
+  }
+
+  world.gust()
+  run_for(edit world, 60)
+  expect fingerprint(world.moths) == 2_547_354_177
+}
+
 // Whether the source gave off any steam in the latest tick.
 fn has_breathed(world: World, scent: Scent) -> Bool {
   puffs = world.plumes[Int(scent)].puffs
