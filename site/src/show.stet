@@ -89,6 +89,13 @@ pub fn Show.play(edit self, canvas: HTMLCanvasElement, seconds: F64) {
   // Only the time that has passed decides how many ticks there are, early or late in a run.
   claim identical((@world.ticks - old @world.ticks, @ticks_due), ticks_in(seconds, old @ticks_due))
 
+  // Every source's rhythm moves on by just that many.
+  claim world.keeps_rhythms(
+    old @world.sources,
+    @world.sources,
+    ticks: @world.ticks - old @world.ticks,
+  )
+
   if not @picture.fits(canvas) {
     @world.resize(aspect_of(canvas))
     @picture.resize(canvas, @world.view)

@@ -53,7 +53,7 @@ pub fn World.new(aspect: F32, seed: u32, moths: Size = moth_count) -> World {
 }
 
 pub fn World.resize(edit self, aspect: F32) {
-  claim identical(@moths, old @moths) and keeps_rhythms(old @sources, @sources)
+  claim identical(@moths, old @moths) and keeps_rhythms(old @sources, @sources, ticks: 0)
 
   @view = street.view_for(aspect)
   @wind.resize(@view, u32.wrap(@ticks))
@@ -61,10 +61,10 @@ pub fn World.resize(edit self, aspect: F32) {
   for edit source in @sources { source.stay_in(@view) }
 }
 
-// Each source has the rhythm that it had, and is just as far through it.
-spec fn keeps_rhythms(before: [Source], after: [Source]) -> Bool {
+// Each source has the rhythm that it had, and is exactly this many ticks further through it.
+pub spec fn keeps_rhythms(before: [Source], after: [Source], ticks: Int) -> Bool {
   after.size == before.size and every k, was in before {
-    after[k].rhythm == was.rhythm and after[k].rhythm_ticks == was.rhythm_ticks
+    after[k].rhythm == was.rhythm and after[k].rhythm_ticks == was.rhythm_ticks + ticks
   }
 }
 
@@ -76,7 +76,7 @@ pub fn World.source_near(self, at: Vec2) -> Source? {
 
 pub fn World.move_source(edit self, scent: Scent, to: Vec2) {
   claim identical(self, World { ..old self, sources: @sources })
-  claim keeps_rhythms(old @sources, @sources)
+  claim keeps_rhythms(old @sources, @sources, ticks: 0)
 
   for edit source in @sources {
     if source.scent == scent { source.move_to(to, @view) }
@@ -190,6 +190,9 @@ pub fn World.tick(edit self) {
   claim @ticks == old @ticks + 1 and identical(@view, old @view)
   claim identical(some(@wind), blown(old @wind, @time()))
 
+  // No rhythm ever slips against the street's clock, whether it's the grate's or a basket's.
+  claim keeps_rhythms(old @sources, @sources, ticks: 1)
+
   @blow()
   @air.gather(@plumes, @sources)
   bounds = street.air_around(@view)
@@ -227,6 +230,7 @@ fn blown(wind: Wind, time: F32) -> Wind? {
 fn World.blow(edit self) {
   claim identical(@moths, old @moths) and identical(@view, old @view)
   claim @ticks == old @ticks + 1 and identical(some(@wind), blown(old @wind, @time()))
+  claim keeps_rhythms(old @sources, @sources, ticks: 1)
 
   @ticks += 1
   @wind.tick(@time())

@@ -445,6 +445,25 @@ test "a rhythm keeps time through years, midnight, a move and a new window" {
   expect seen == breath_and_rest(60) + breath_and_rest(60)
 }
 
+test "in ten minutes, neither the grate's rhythm nor a basket's slips by a tick" {
+  set_time_limit(4m)
+  (chosen, round) = each((Rhythm.slow, 75), (Rhythm.pulsing, 45))
+  var world = World.new(1, 1, moths: 0)
+  for scent in Scent.all {
+    world.toggle_rival(scent)
+    world.choose_rhythm(scent, chosen)
+  }
+
+  for tick in 0..18_000 {
+    world.tick()
+    for scent in Scent.all { expect has_breathed(world, scent) == (tick % round < 15) }
+  }
+
+  expect world.sources.map(source => source.is_resting()) == [true, true, true]
+  world.tick()
+  expect world.sources.all(source => source.beat() == 0 and has_breathed(world, source.scent))
+}
+
 test "a new rhythm begins with its steam in the middle of a rest, and old steam drifts on" {
   var world = World.new(1.6, 1, moths: 0)
   world.choose_rhythm(:violet, :slow)
