@@ -113,7 +113,8 @@ dialog h2 { font-style: italic; font-weight: 400; outline: none; }
   main > header { max-width: calc(100vw - 13.5rem); }
   h1 { font-size: 1.4rem; }
   header p, aside { font-size: 0.72rem; }
-  .tally { width: 10.5rem; padding: 0; background: none; }
+  .figures { top: 0.5rem; right: 0.5rem; }
+  .tally { width: 11.5rem; padding: 0.5rem; }
   .moth { top: 7.5rem; }
 }
 

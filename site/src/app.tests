@@ -707,3 +707,25 @@ test "on a phone the charts unfold whole, and a finger can choose every source's
     tab.tap("Fold away")
   }
 }
+
+// A test can only read the canvas's colors, so how dark the backing is has to be seen in a picture.
+test "on a phone the swarm's figures lie well inside their backing" {
+  set_time_limit(4m)
+  tab = open_street()
+  tab.set_gpu_drawing(false)
+  for key in ["h", "j"] { tab.press(key) }
+  for (width, height) in [(320, 568), (380, 740), (667, 375)] {
+    tab.resize(width, height)
+    wait(1s)
+    backing = tab.bounding_box(css(".tally"))
+    middle = BoundingBox {
+      x: backing.x + 6.0,
+      y: backing.y + 6.0,
+      width: backing.width - 12.0,
+      height: backing.height - 12.0,
+    }
+
+    figures = tab.bounding_boxes(css(".tally dt, .tally dd"))
+    expect figures.size == 12 and figures.all(box => is_inside(box, middle))
+  }
+}
