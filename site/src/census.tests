@@ -69,3 +69,26 @@ test "the swarm learns a Steady grate and a Slow jasmine at the same time" {
   run_for(edit world, 90)
   expect medians(world)[1] >= medians(world)[0] * 1.5
 }
+
+test "a moth that's sent from its meal to hunt again no longer counts as a follower" {
+  set_time_limit(4m)
+  var world = opening_street(), found: Size? = none
+  world.toggle_rival(:honeysuckle)
+  while found is none {
+    world.tick()
+    found = world.moths.find_where(moth => {
+      mind = moth.mind
+      mind.activity == :drinking and mind.search.trail == :honeysuckle and mind.tank.carried == 900
+    })
+  }
+
+  (number, before) = (found else panic("no such moth"), take_of(world))
+  expect world.hunt_again(number)
+  (moth, after) = (world.moths[number], take_of(world))
+  expect moth.at == world.sources[0].at + world.wind.breeze * 6
+  expect moth.mind.activity == :searching and moth.mind.search.trail is none
+  expect moth.mind.tank.carried == 900 and after.ledger == before.ledger
+  expect after.following[0] == before.following[0]
+  expect after.following[1].moths == before.following[1].moths - 1
+  expect after.following[1].chart.bars.sum() == before.following[1].chart.bars.sum() - 1
+}

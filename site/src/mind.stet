@@ -12,6 +12,9 @@ const drift_cost = 4
 // With this much dew inside it, a spent moth flies again.
 const enough_dew = 1500
 
+// A moth that's sent to hunt again sets off with no more than this.
+const hunting_load = 1500
+
 // A moth that's `sated` is too heavy to care for any smell. One that's `spent` can't beat its
 // wings, so it falls to the wet street, where it's `sipping` dew.
 pub type Activity = searching | drinking | sated | spent | sipping
@@ -118,6 +121,17 @@ pub fn Mind.lose_trail(edit self) {
   claim @tank == old @tank
 
   if @activity == :drinking { @activity = :searching }
+  @search.give_up()
+}
+
+pub fn Mind.can_hunt_again(self) -> Bool { @activity is not :spent | :sipping }
+
+// A heavy moth won't hunt. It burns what it sheds, so that every drop is still accounted for.
+pub fn Mind.hunt_again(edit self) {
+  require @can_hunt_again()
+
+  if @tank.carried > hunting_load { _ = @tank.burn(@tank.carried - hunting_load) }
+  @activity = :searching
   @search.give_up()
 }
 

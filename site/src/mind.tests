@@ -42,3 +42,19 @@ test "a moth that runs dry falls, sips dew from the street, and flies again" {
   expect ticks_until_change(edit mind, on_ground) == 1 and mind.activity == :sipping
   expect ticks_until_change(edit mind, on_ground) == 125 and mind.activity == :searching
 }
+
+test "a moth that hunts again burns what it carries over 1,500 drops, and keeps any less" {
+  (had, kept) = each((0, 0), (1499, 1499), (1500, 1500), (1501, 1500), (3000, 1500))
+  var mind = Mind.new(10, :left, had, 2000)
+  mind.hunt_again()
+  expect (mind.tank.drunk, mind.tank.carried, mind.tank.burned) == (had, kept, had - kept)
+}
+
+test "a moth that was drifting away heeds the first whiff of its new hunt" {
+  var mind = Mind.new(10, :left, 2990, 2000)
+  for _ in 0..3 { mind.tick(at_the_grate) }
+  expect mind.activity == :sated
+  mind.hunt_again()
+  mind.tick(Senses { whiff: :violet })
+  expect mind.activity == :searching and mind.search.is_surging() and mind.tank.carried == 1499
+}

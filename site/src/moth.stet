@@ -138,3 +138,12 @@ pub fn Moth.stay_in(edit self, air: Camera2d) {
   @at = air.top_left + vec2(modulo(inside.x, air.size.x), modulo(inside.y, air.size.y))
   @mind.lose_trail()
 }
+
+// It's put down here, and told nothing of where that is. The jump is no part of its `velocity`, so
+// it leaves no track.
+pub fn Moth.hunt_again(edit self, from: Vec2) {
+  require @mind.can_hunt_again()
+
+  @at = from
+  @mind.hunt_again()
+}

@@ -33,3 +33,33 @@ test "all three of a moth's expected gaps are given, and only the one in use is 
     Memory { scent: :jasmine, usual_gap: "0.67 s", is_in_use: true },
   ]
 }
+
+// It has 1,200 drops, expects gaps of 20, 12 and 31 ticks, and is in its third sweep after jasmine.
+fn seasoned_moth() -> Mind {
+  var moth = Mind.new(12, :left, 1383, 2000)
+  for (scent, gap) in [(Scent.violet, 44), (Scent.jasmine, 88), (Scent.jasmine, 0)] {
+    moth.tick(Senses { whiff: scent })
+    for _ in 0..gap { moth.tick(Senses {}) }
+  }
+
+  while moth.search.sweeps < 3 { moth.tick(Senses {}) }
+  moth
+}
+
+test "a moth that's sent to hunt again in mid-sweep roams, and learns nothing from that gap" {
+  var moth = seasoned_moth()
+  expect moth.tank.carried == 1200 and moth.search.usual_gaps == [20, 12, 31]
+  expect moth.search.trail == :jasmine and moth.search.sweeps == 3
+
+  moth.hunt_again()
+  expect describe(moth) == "Roaming, with no scent" and moth.tank.carried == 1200
+  expect memories_of(moth.search) == [
+    Memory { scent: :violet, usual_gap: "0.67 s", is_in_use: false },
+    Memory { scent: :honeysuckle, usual_gap: "0.40 s", is_in_use: false },
+    Memory { scent: :jasmine, usual_gap: "1.03 s", is_in_use: false },
+  ]
+
+  moth.tick(Senses { whiff: :violet })
+  expect describe(moth) == "Surging upwind" and moth.search.trail == :violet
+  expect moth.tank.carried == 1199 and moth.search.usual_gaps == [20, 12, 31]
+}

@@ -160,6 +160,20 @@ pub fn World.gust(edit self) {
   for k in -2..=2 { @stir(middle + stroke * F32(k), stroke) }
 }
 
+// Sends one moth back for another try. Returns false if it can't go.
+pub fn World.hunt_again(edit self, number: Size) -> Bool {
+  if not @moths[number].mind.can_hunt_again() { return false }
+  start = @start_of_hunt()
+  @moths[number].hunt_again(start)
+  true
+}
+
+// It's six seconds downwind of the grate, or the nearest place that's five units inside the window.
+fn World.start_of_hunt(self) -> Vec2 {
+  downwind = @grate().at + @wind.breeze * 6
+  downwind.max(@view.top_left + 5).min(@view.top_left + @view.size - 5)
+}
+
 // In seconds. It starts again each day, before an F32 grows too coarse to count ticks.
 pub fn World.time(self) -> F32 { F32(@ticks % ticks_per_day) * tick_seconds }
 
