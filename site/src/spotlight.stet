@@ -13,11 +13,13 @@ const patience = 3 * ticks_per_second
 // Where the moth was at one tick, and what it smelled there.
 pub data Mark { at: Vec2, whiff: Scent? }
 
-// `number` is the moth's place in the swarm.
+// `number` is the moth's place in the swarm. The spotlight `is_held` on a moth that has been sent
+// to hunt again, however long it roams, until it's full or runs dry.
 pub type Spotlight {
   pub readonly number: Size,
   pub readonly track: List<Mark> = [],
   idle_ticks: Int = 0,
+  is_held: Bool = false,
 }
 
 // Picks the moth with the longest hunt ahead of it: of those in sight that are surging, the one
@@ -40,11 +42,19 @@ pub fn Spotlight.tick(edit self, world: World) {
   if @idle_ticks > patience { self = Spotlight.new(world) }
 }
 
+// Sends its moth back for another try, if it can go, and starts a new track there.
+pub fn Spotlight.hunt_again(edit self, edit world: World) {
+  if not world.hunt_again(@number) { return }
+  self = Spotlight { number: @number, is_held: true }
+  @follow(world.moths[@number])
+}
+
 fn Spotlight.follow(edit self, moth: Moth) {
   // A moth that has come back by the opposite edge didn't fly across the window to get there.
   if @track.last() is some(last) and (last.at - moth.at).length() > 10 { @track.clear() }
 
   @track.push(Mark { at: moth.at, whiff: moth.mind.search.whiff() })
   @track.remove_range(0, max(@track.size - longest_track, 0))
-  @idle_ticks = if moth.mind.search.trail is none { @idle_ticks + 1 } else { 0 }
+  if moth.mind.activity is :sated | :spent { @is_held = false }
+  @idle_ticks = if moth.mind.search.trail is none and not @is_held { @idle_ticks + 1 } else { 0 }
 }

@@ -14,3 +14,79 @@ test "the spotlight keeps to a hunting moth, and moves on when the hunt is over"
 
   expect chosen.size >= 3
 }
+
+fn play(edit world: World, edit spotlight: Spotlight, ticks: Int) {
+  for _ in 0..ticks {
+    world.tick()
+    spotlight.tick(world)
+  }
+}
+
+test "Hunt again starts the track afresh, even if the moth has hardly moved" {
+  var world = World.new(1.6, 1, moths: 200), spotlight = Spotlight.new(world)
+  for ticks in [60, 3] {
+    play(edit world, edit spotlight, ticks)
+    expect spotlight.track.size > 1
+    spotlight.hunt_again(edit world)
+    expect spotlight.track == [Mark { at: world.moths[spotlight.number].at, whiff: none }]
+  }
+}
+
+fn expect_to_move_on_in_three_seconds(edit world: World, edit spotlight: Spotlight) {
+  number = spotlight.number
+  play(edit world, edit spotlight, 89)
+  expect spotlight.number == number
+  play(edit world, edit spotlight, 1)
+  expect spotlight.number != number and not spotlight.is_held
+}
+
+test "the spotlight stays on a moth that smells nothing, until three seconds after it runs dry" {
+  set_time_limit(3m)
+  var world = World.new(5, 1, moths: 200), found: Size? = none
+  while found is none {
+    world.tick()
+    found = world.moths.find_where(moth => moth.mind.tank.carried == 600)
+  }
+
+  // A narrow window pulls the grate aside for a moment, so the moth is put down far from its steam.
+  (number, grate) = (found else panic("no such moth"), copy world.sources[0].at)
+  var spotlight = Spotlight { number, idle_ticks: patience }
+  world.resize(1)
+  spotlight.hunt_again(edit world)
+  world.resize(5)
+  world.move_source(:violet, grate)
+  for _ in 0..600 {
+    play(edit world, edit spotlight, 1)
+    expect spotlight.number == number and world.moths[number].mind.search.trail is none
+  }
+
+  play(edit world, edit spotlight, 1)
+  expect world.moths[number].mind.activity == :spent
+
+  // It's too late to send it again, and trying doesn't hold the spotlight.
+  (world_before, spotlight_before) = (copy world, copy spotlight)
+  spotlight.hunt_again(edit world)
+  expect world == world_before and spotlight == spotlight_before
+  expect_to_move_on_in_three_seconds(edit world, edit spotlight)
+}
+
+test "the spotlight stays on a moth that finds the grate, until three seconds after it's full" {
+  var world = World.new(1.6, 1, moths: 200)
+  for _ in 0..150 { world.tick() }
+  var spotlight = Spotlight.new(world)
+  number = spotlight.number
+
+  // The second time, it's sent back as it drifts away from its first meal.
+  for ticks in [0, 89] {
+    play(edit world, edit spotlight, ticks)
+    spotlight.hunt_again(edit world)
+    while world.moths[number].mind.activity is :searching | :drinking {
+      play(edit world, edit spotlight, 1)
+      expect spotlight.number == number
+    }
+
+    expect world.moths[number].mind.tank.is_full()
+  }
+
+  expect_to_move_on_in_three_seconds(edit world, edit spotlight)
+}
