@@ -416,6 +416,7 @@ test "the keys move the grate, hang a rival, send a gust and open the help" {
   tab.press("?")
   expect tab.is_visible("Send a gust through the steam")
   expect tab.is_visible("Give the grate its next rhythm")
+  expect tab.has_text(css("dialog dl"), "Send it to hunt again A")
   expect tab.is_visible("Give the newest basket its next rhythm")
   expect tab.has_text(css("dialog"), "Pulsing is half a second of steam")
   tab.click("Back to the street")
@@ -728,4 +729,61 @@ test "on a phone the swarm's figures lie well inside their backing" {
     figures = tab.bounding_boxes(css(".tally dt, .tally dd"))
     expect figures.size == 12 and figures.all(box => is_inside(box, middle))
   }
+}
+
+fn is_white(color: TestColor) -> Bool { color.r > 150 and color.g > 150 }
+
+fn play(edit twin: World, edit spotlight: Spotlight, ticks: Int) {
+  for _ in 0..ticks {
+    twin.tick()
+    spotlight.tick(twin)
+  }
+}
+
+test "a held A ends a pause, and puts the moth down once, with a new thread" {
+  set_time_limit(4m)
+  tab = open_street()
+  var twin = twin_so_far().0, spotlight = Spotlight.new(twin)
+  tab.press("f")
+  skip(tab, 1875ms)
+  play(edit twin, edit spotlight, 60)
+  old_track = some_of(spotlight.track.map(mark => mark.at))
+  expect share_of(tab, old_track, is_white) > 0.9
+
+  tab.set_gpu_drawing(false)
+  tab.press("p")
+  tab.key_down("a")
+  for _ in 0..10 {
+    wait(125ms)
+    tab.key_repeat("a")
+  }
+
+  tab.key_up("a")
+  skip(tab, 625ms)
+  spotlight.hunt_again(edit twin)
+  play(edit twin, edit spotlight, 60)
+  new_track = some_of(spotlight.track.map(mark => mark.at))
+  expect tab.is_visible("Pause") and share_of(tab, new_track, is_white) > 0.9
+  expect share_of(tab, old_track, is_white) < 0.15
+  expect share_of(tab, line_of(old_track[19], new_track[0]), is_white) < 0.2
+
+  fuel = twin.moths[spotlight.number].mind.tank.carried
+  expect fuel <= 1440 and tab.texts(css(".moth dd"))[3] == "{fuel.with_commas()} of 3,000"
+}
+
+test "A leaves a pause alone if no moth is followed, and keeps the exposure if one is" {
+  set_time_limit(4m)
+  tab = open_street()
+  tab.set_gpu_drawing(false)
+  tab.press("p")
+  wait(500ms)
+  before = tab.screen()
+  tab.press("a")
+  wait(500ms)
+  expect tab.is_visible("Play") and tab.screen() == before
+
+  // The spotlight is turned off again, since it dims the tracks.
+  for key in ["f", "a", "f"] { tab.press(key) }
+  skip(tab, 125ms)
+  expect share_of(tab, some_of(twin_so_far().1), is_golden) > 0.6
 }

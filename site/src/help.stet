@@ -30,6 +30,7 @@ const commands: List<Command<Action>> = [
   },
   Command { id: :order(:gust), label: "Send a gust through the steam", keys: "g" },
   Command { id: :order(:toggle_spotlight), label: "Follow a moth", keys: "f" },
+  Command { id: :order(:hunt_again), label: "Send it to hunt again", keys: "a" },
   Command { id: :order(:new_exposure), label: "Start a new exposure", keys: "e" },
   Command { id: :pause, label: "Pause or play", keys: "p" },
   Command { id: :help, label: "Show this help", keys: "?" },
@@ -42,7 +43,7 @@ pub fn open() { @is_open = true }
 
 pub fn hear(key: KeyEvent) {
   chosen = @listener.press(key, commands) else return
-  if key.repeat and is_switch(chosen) { return }
+  if key.repeat and counts_once(chosen) { return }
   match chosen {
     :order(order) => stage.order(order)
     :pause => stage.toggle_pause()
@@ -50,9 +51,10 @@ pub fn hear(key: KeyEvent) {
   }
 }
 
-// A switch would flicker if its key were allowed to repeat.
-fn is_switch(chosen: Action) -> Bool {
+// If these keys could repeat, a switch would flicker, and a moth would never get away to hunt.
+fn counts_once(chosen: Action) -> Bool {
   chosen is :pause
+    | :order(:hunt_again)
     | :order(:toggle_rival(_) | :toggle_spotlight | :next_grate_rhythm | :next_basket_rhythm)
 }
 

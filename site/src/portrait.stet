@@ -22,6 +22,7 @@ pub data Portrait {
   memories: List<Memory>,
   fuel: Int,
   whiffs: List<Whiff>,
+  can_hunt_again: Bool,
 }
 
 pub fn of(spotlight: Spotlight, world: World) -> Portrait {
@@ -32,6 +33,7 @@ pub fn of(spotlight: Spotlight, world: World) -> Portrait {
     memories: memories_of(mind.search),
     fuel: mind.tank.carried,
     whiffs: whiffs_in(spotlight.track),
+    can_hunt_again: mind.can_hunt_again(),
   }
 }
 

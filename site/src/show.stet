@@ -30,6 +30,7 @@ pub type Order =
   | toggle_rival(Scent)
   | lean(degrees: Int)
   | toggle_spotlight
+  | hunt_again
   | new_exposure
 
 // Only the picture is on the GPU, so the world outlives a GPU that's lost.
@@ -51,8 +52,8 @@ pub fn Show.new(canvas: HTMLCanvasElement) -> Show {
 fn aspect_of(canvas: HTMLCanvasElement) -> F32 { F32(canvas.width) / F32(max(canvas.height, 1)) }
 
 pub fn Show.obey(edit self, order: Order) {
-  // No order changes a moth, its fuel or what it has learned.
-  claim identical(@world.moths, old @world.moths)
+  // No order but Hunt again changes a moth, its fuel or what it has learned.
+  claim if order is not :hunt_again { identical(@world.moths, old @world.moths) }
 
   match order {
     :press(uv) => @hand.press(@world, uv)
@@ -68,6 +69,7 @@ pub fn Show.obey(edit self, order: Order) {
     :toggle_rival(scent) => @world.toggle_rival(scent)
     :lean(degrees) => @world.lean_breeze(F32(degrees).to_radians())
     :toggle_spotlight => @spotlight = if @spotlight is none { Spotlight.new(@world) } else { none }
+    :hunt_again => if edit @spotlight is some(spotlight) { spotlight.hunt_again(edit @world) }
     :new_exposure => @picture.clear_exposure()
   }
 }

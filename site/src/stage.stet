@@ -28,8 +28,16 @@ pub fn toggle_pause() { @is_paused = not @is_paused }
 
 // The show obeys at its next frame. An order that takes time to show also ends a pause.
 pub fn order(order: Order) {
-  if order is not :release | :new_exposure { @is_paused = false }
+  if takes_time_to_show(order) { @is_paused = false }
   if @gpu_state is :ready(_) { @orders.push(order) }
+}
+
+fn takes_time_to_show(order: Order) -> Bool {
+  match order {
+    :release | :new_exposure => false
+    :hunt_again => @latest_portrait is some(moth) and moth.can_hunt_again
+    else => true
+  }
 }
 
 // A browser may take its GPU away, as after a long sleep, and then have none for a while.
