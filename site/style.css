@@ -42,6 +42,7 @@ aside dd { font-variant-numeric: tabular-nums; }
 .tally { position: static; }
 .moth { left: var(--edge); top: 8.5rem; }
 .moth h2 { margin: 0; font-size: 1rem; font-style: italic; font-weight: 400; }
+.moth button { min-height: 2rem; margin: -0.25rem -0.45rem -0.1rem 0; padding: 0 0.6rem; border: 1px solid rgb(201 164 255 / 0.4); border-radius: 2rem; font-size: 0.72rem; color: var(--ink); pointer-events: auto; }
 .moth p { margin: 0; }
 .moth svg { display: block; width: 100%; margin: 0.4rem 0; border-radius: 2px; background: rgb(255 255 255 / 0.07); }
 .moth rect { fill: var(--scent); }

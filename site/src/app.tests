@@ -1,5 +1,7 @@
 import shading { Vec2, vec2 }
-import test_tabs { BoundingBox, BrowserTab, TestColor, css, open_blank_tab, open_tab, wait }
+import test_tabs {
+  BoundingBox, BrowserTab, TestColor, becomes_true, css, open_blank_tab, open_tab, wait,
+}
 import ./show { head_start_ticks }
 import ./spotlight { Spotlight }
 import ./street
@@ -8,8 +10,14 @@ import ./world { World }
 with test_tabs
 
 // After its first frame the page has had two more, which were worth seven and a half ticks.
-fn open_street(wants_less_motion: Bool = false, width: Int = 800, height: Int = 500) -> BrowserTab {
+fn open_street(
+  wants_less_motion: Bool = false,
+  width: Int = 800,
+  height: Int = 500,
+  has_touch_screen: Bool = false,
+) -> BrowserTab {
   tab = open_blank_tab()
+  if has_touch_screen { tab.add_touch_screen() }
   tab.set_reduced_motion(wants_less_motion)
   tab.add_gpu()
   tab.resize(width, height)
@@ -786,4 +794,83 @@ test "A leaves a pause alone if no moth is followed, and keeps the exposure if o
   for key in ["f", "a", "f"] { tab.press(key) }
   skip(tab, 125ms)
   expect share_of(tab, some_of(twin_so_far().1), is_golden) > 0.6
+}
+
+fn doing(tab: BrowserTab) -> Text { tab.texts(css(".moth p"))[0] }
+
+test "Hunt again clears the moth's card but for its gaps, and a held Enter counts once" {
+  set_time_limit(4m)
+  tab = open_street()
+  tab.set_gpu_drawing(false)
+  tab.press("f")
+  wait(2s)
+  tab.press("p")
+
+  // At this rate a frame has no tick in it, so the card shows the moth just as it arrives.
+  tab.set_frame_rate(240)
+  wait(130ms)
+  gaps = tab.texts(css(".memories dd"))
+  expect tab.count(css(".moth rect")) > 0 and tab.count(css(".moth [aria-current=true]")) == 1
+  tab.focus("Hunt again")
+  tab.key_down("enter")
+  wait(9ms)
+  expect doing(tab) == "Roaming, with no scent" and tab.texts(css(".memories dd")) == gaps
+  expect tab.count(css(".moth rect")) == 0 and tab.count(css(".moth [aria-current=true]")) == 0
+
+  tab.set_frame_rate(8)
+  expect becomes_true(20s, () => tab.count(css(".moth rect")) >= 3)
+  tab.key_repeat("enter")
+  wait(125ms)
+  expect tab.count(css(".moth rect")) >= 3
+}
+
+test "on a phone a finger can tap Hunt again, and the tap doesn't reach the street" {
+  set_time_limit(4m)
+  (width, height) = each((320, 568), (380, 740), (667, 375))
+  tab = open_street(width: width, height: height, has_touch_screen: true)
+  tab.set_gpu_drawing(false)
+  for key in ["h", "j", "f", "p"] { tab.press(key) }
+  wait(125ms)
+  (card, button) = (tab.bounding_box(css(".moth")), tab.bounding_box("Hunt again"))
+  expect is_inside(button, card) and button.height >= 32.0
+  expect not overlaps(button, tab.bounding_box(css(".moth h2")))
+  others = tab.bounding_boxes(css("header, .tally, .unfold, .toolbar"))
+  expect (others + [first_grate(tab, width, height)]).all(box => not overlaps(card, box))
+
+  // A tap that reached the street would hang the jasmine again.
+  for key in ["j", "p"] { tab.press(key) }
+  tab.tap("Hunt again")
+  wait(125ms)
+  expect tab.is_visible("Pause") and tab.count(css(".following dt")) == 2
+}
+
+test "while the moth is falling or sipping dew, neither A nor its button does anything" {
+  set_time_limit(6m)
+  tab = open_street()
+  tab.set_gpu_drawing(false)
+  tab.press("f")
+  wait(125ms)
+
+  // It's sent back before it can ever reach the grate, so it runs dry within 51 seconds.
+  for _ in 0..102 {
+    if tab.is_disabled("Hunt again") { break }
+    tab.click("Hunt again")
+    wait(500ms)
+  }
+
+  for state in ["Out of fuel, and falling", "Sipping dew"] {
+    expect becomes_true(3s, () => doing(tab) == state)
+    tab.press("p")
+    wait(500ms)
+    before = tab.screen()
+    tab.press("a")
+
+    // A test can't aim at a disabled button, so the finger aims at that part of the card.
+    (card, button) = (tab.bounding_box(css(".moth")), tab.bounding_box("Hunt again"))
+    tab.finger_down(css(".moth"), button.x - card.x + 20.0, button.y - card.y + 16.0)
+    tab.finger_up()
+    wait(500ms)
+    expect tab.is_disabled("Hunt again") and tab.is_visible("Play") and tab.screen() == before
+    tab.press("p")
+  }
 }

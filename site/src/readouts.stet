@@ -2,6 +2,7 @@
 import ./census { Census }
 import ./fuel
 import ./portrait { Portrait, strip_ticks }
+import ./stage
 
 pub view Title() {
   <header>
@@ -30,7 +31,18 @@ pub view Tally(census: Census) {
 
 pub view MothCard(moth: Portrait) {
   <aside class="moth" aria-label="The moth in the spotlight">
-    <h2>"Moth {moth.number.with_commas()}"</h2>
+    <div>
+      <h2>"Moth {moth.number.with_commas()}"</h2>
+      <button
+        class="ghost"
+        disabled={not moth.can_hunt_again}
+        // A held Enter would otherwise click it over and over.
+        on.keydown={if event.repeat and event.key == "Enter" { event.prevent_default() }}
+        on.click={stage.order(:hunt_again)}
+      >
+        "Hunt again"
+      </button>
+    </div>
     <p>{moth.doing}</p>
     <svg viewBox="0 0 {strip_ticks} 12" role="img" aria-label="Its whiffs in the last six seconds">
       for i, whiff in moth.whiffs key i {
