@@ -124,11 +124,15 @@ pub fn Mind.lose_trail(edit self) {
   @search.give_up()
 }
 
-pub fn Mind.can_hunt_again(self) -> Bool { @activity is not :spent | :sipping }
+pub fn Mind.can_hunt_again(self) -> Bool {
+  claim result == (@activity is :searching | :drinking | :sated)
+
+  @activity is not :spent | :sipping
+}
 
 // A heavy moth won't hunt. It burns what it sheds, so that every drop is still accounted for.
 pub fn Mind.hunt_again(edit self) {
-  require @can_hunt_again()
+  proved require @can_hunt_again()
 
   if @tank.carried > hunting_load { _ = @tank.burn(@tank.carried - hunting_load) }
   @activity = :searching

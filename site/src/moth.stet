@@ -142,8 +142,22 @@ pub fn Moth.stay_in(edit self, air: Camera2d) {
 // It's put down here, and told nothing of where that is. The jump is no part of its `velocity`, so
 // it leaves no track.
 pub fn Moth.hunt_again(edit self, from: Vec2) {
-  require @mind.can_hunt_again()
+  proved require @mind.can_hunt_again()
+  claim identical(@at, from) and starts_afresh(old self, self)
 
   @at = from
   @mind.hunt_again()
+}
+
+// It's searching, with no trail, and has burned what it had over 1,500 drops. But for its place,
+// the rest is as it was: what it expects, the way that it's heading and the wind that it feels.
+pub spec fn starts_afresh(before: Moth, after: Moth) -> Bool {
+  (was, now) = (before.mind, after.mind)
+  now.activity == :searching
+    and now.search.trail is none
+    and now.tank.carried == min(was.tank.carried, 1500)
+    and now.tank.drunk == was.tank.drunk
+    and now.search.usual_gaps == was.search.usual_gaps
+    and now.search.side == was.search.side
+    and identical(after, Moth { ..before, at: after.at, mind: now })
 }

@@ -3,6 +3,7 @@ import browser
 import shading { Vec2 }
 import ./draw/picture { Picture }
 import ./hand { Hand }
+import ./moth
 import ./rhythm { Rhythm }
 import ./scent { Scent }
 import ./spotlight { Spotlight }
@@ -54,6 +55,23 @@ fn aspect_of(canvas: HTMLCanvasElement) -> F32 { F32(canvas.width) / F32(max(can
 pub fn Show.obey(edit self, order: Order) {
   // No order but Hunt again changes a moth, its fuel or what it has learned.
   claim if order is not :hunt_again { identical(@world.moths, old @world.moths) }
+
+  // That one changes only the followed moth, and only if it isn't falling or sipping dew.
+  claim every k, was in old @world.moths {
+    if order is :hunt_again and (old @spotlight)?.number == k and was.mind.can_hunt_again() {
+      moth.starts_afresh(was, @world.moths[k])
+    } else {
+      identical(@world.moths[k], was)
+    }
+  }
+
+  // No order at all loses a moth, feeds one, or changes what one expects of any scent.
+  claim world.carries_on(old @world.moths, @world.moths)
+  claim every k, was in old @world.moths {
+    now = @world.moths[k].mind
+    now.search.usual_gaps == was.mind.search.usual_gaps
+      and now.tank.carried <= was.mind.tank.carried
+  }
 
   match order {
     :press(uv) => @hand.press(@world, uv)

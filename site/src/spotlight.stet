@@ -21,6 +21,7 @@ pub type Spotlight {
   idle_ticks: Int = 0,
   is_held: Bool = false,
 }
+  claim if @is_held { @idle_ticks == 0 }
 
 // Picks the moth with the longest hunt ahead of it: of those in sight that are surging, the one
 // that's furthest downwind. The world has to have a moth.
@@ -38,12 +39,26 @@ pub fn Spotlight.new(world: World) -> Spotlight {
 }
 
 pub fn Spotlight.tick(edit self, world: World) {
+  // A hold ends only when the moth is full or runs dry, and the wait to move on starts from there.
+  spec is_done = world.moths[old @number].mind.activity is :sated | :spent
+  claim if old @is_held {
+    @number == old @number
+      and @is_held == not is_done
+      and @idle_ticks == (if is_done { 1 } else { 0 })
+  }
+
   @follow(world.moths[@number])
   if @idle_ticks > patience { self = Spotlight.new(world) }
 }
 
 // Sends its moth back for another try, if it can go, and starts a new track there.
 pub fn Spotlight.hunt_again(edit self, edit world: World) {
+  claim if (old world).moths[old @number].mind.can_hunt_again() {
+    @number == old @number and @is_held and @track.size == 1 and @track[0].whiff is none
+  } else {
+    identical(self, old self) and identical(world, old world)
+  }
+
   if not world.hunt_again(@number) { return }
   self = Spotlight { number: @number, is_held: true }
   @follow(world.moths[@number])

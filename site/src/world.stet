@@ -162,6 +162,16 @@ pub fn World.gust(edit self) {
 
 // Sends one moth back for another try. Returns false if it can't go.
 pub fn World.hunt_again(edit self, number: Size) -> Bool {
+  claim result == (old @moths)[number].mind.can_hunt_again()
+  claim if result {
+    moth.starts_afresh((old @moths)[number], @moths[number])
+  } else {
+    identical(self, old self)
+  }
+
+  claim identical(self, World { ..old self, moths: @moths }) and carries_on(old @moths, @moths)
+  claim every k, was in old @moths { k == number or identical(@moths[k], was) }
+
   if not @moths[number].mind.can_hunt_again() { return false }
   start = @start_of_hunt()
   @moths[number].hunt_again(start)
