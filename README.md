@@ -70,7 +70,7 @@ Proved:
 
 Only tested: how near a moth has to be to touch a source, that a square is one unit wide, that steam comes from its own source, and that thick steam is smelled while the gaps in it aren't. Twin worlds, with a source moved or added, test the whole rule from end to end.
 
-The proofs leave out where the viewer stirs the wind, and so where the gust key aims. A moth feels that as it does any wind.
+The proofs leave out where the viewer stirs the wind, and so where the gust key aims. A moth feels that as it does any wind. Hunt again also picks its place by the grate, but it's proved that the moth gets no trail or heading from it.
 
 ### Its sweeps widen only while the scent is missing, and a fresh whiff ends the sweep
 
@@ -93,9 +93,9 @@ The narrowing toward a source is only tested too, and only on Natural. Most of i
 
 Proved:
 - It holds for every moth, and for the swarm's totals, which leave no moth out.
-- Every tick of searching or drifting burns fuel, and nothing else does. A moth only gains fuel while it's drinking at a source, or sipping dew after it has reached the ground.
-- A searching moth lands on any source that it smells and tastes. It drinks until it's full or is no longer touching the source, and once full it drifts until it's hungry.
-- No order from the viewer changes a moth, and nor does a new shape of window or a new picture. No frame loses a moth, or lowers what it has drunk or burned.
+- Every tick of searching or drifting burns fuel, and no other tick does. Between ticks, only Hunt again burns any. A moth only gains fuel while it's drinking at a source, or sipping dew after it has reached the ground.
+- A searching moth lands on any source that it smells and tastes. Unless it's sent to hunt again, it drinks until it's full or is no longer touching the source, and once full it drifts until it's hungry.
+- No order from the viewer but Hunt again changes a moth, and nor does a new shape of window or a new picture. No order or frame loses a moth, or lowers what it has drunk or burned.
 
 Only tested: that a moth usually stays on its source until it's full, that the page prints the totals correctly, and that it keeps the same swarm when the GPU is lost and found.
 
@@ -120,10 +120,20 @@ Only tested: that the page draws those bars and prints that median, and that a m
 
 Proved:
 - Counting its ticks from the choice, Pulsing rests for 30 after each 15, and Slow for 60, however many there have been. Natural and Steady never rest.
+- Every source's count, a basket's as well as the grate's, goes up by exactly one in each of the street's ticks, so it never slips.
 - What a source gives off while it rests is never smelled.
 - A new source is Natural. Choosing the rhythm that it has, moving it and resizing the window all leave it just as far through its rhythm.
 
-Only tested: that a source's count goes up once in each of the street's ticks, that there's steam in every tick of a breath and no break in Steady's, that a breath tapers, that a source glows with its breath and shows no steam in between, and all that the buttons and keys do.
+Only tested: that each source's steam follows its own count, tick by tick for ten minutes, that there's steam in every tick of a breath and no break in Steady's, that a breath tapers, that a source glows with its breath and shows no steam in between, and all that the buttons and keys do.
+
+### Hunt again changes no other moth, and nothing that this one expects
+
+Proved:
+- It changes only the followed moth, and no moth at all if none is followed, or if that one is falling or sipping dew.
+- Otherwise the moth is left searching, with no trail, and has burned just what it had over 1,500 drops. What it expects of each scent, its heading and the wind that it feels are as they were.
+- Its track starts again with no whiffs. The spotlight is held on it, and no tick ends the hold until it's full or runs dry.
+
+Only tested: where it's put down, that the spotlight moves on three seconds after the hold, that no thread joins the two places, and all that the button and the key do, including to a pause and the exposure. So is that the moths fly as before until it's used. Twin worlds of 3,000 moths test the whole rule from end to end.
 
 ### The rest
 
@@ -131,7 +141,7 @@ It's proved that the grate is always there, that no scent has two sources, that 
 
 Only tested: how a moth roams, drifts and falls, that every source stays in sight, that there are 30 ticks to a second, and that the steam still comes in breaths after years.
 
-The page's tests open it on a GPU, and look in the picture for the street, the grate, the baskets, the steam, the moths, their tracks and the dust. They also check that a viewer who asks for reduced motion gets a still picture until they touch it, that the tracks last through a change of window, and that the words and controls keep clear of each other and of the place where the grate starts. It has only been run on Chromium's software GPU, so its frame rate on a real one hasn't been measured.
+The page's tests open it on a GPU, and look in the picture for the street, the grate, the baskets, the steam, the moths, their tracks and the dust. They also check that a viewer who asks for reduced motion gets a still picture until they touch it, that the tracks last through a change of window, and that the words and controls keep clear of each other and of the place where the grate starts. That the swarm's figures can be read over steam has only been seen in pictures. The page has only been run on Chromium's software GPU, so its frame rate on a real one hasn't been measured.
 
 ## What the brief left open
 
