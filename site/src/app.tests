@@ -424,9 +424,10 @@ test "the keys move the grate, hang a rival, send a gust and open the help" {
   tab.press("?")
   expect tab.is_visible("Send a gust through the steam")
   expect tab.is_visible("Give the grate its next rhythm")
-  expect tab.has_text(css("dialog dl"), "Send it to hunt again A")
   expect tab.is_visible("Give the newest basket its next rhythm")
   expect tab.has_text(css("dialog"), "Pulsing is half a second of steam")
+  row = tab.texts(css("dialog dt")).find("Send it to hunt again") else panic("it isn't listed")
+  expect tab.texts(css("dialog dd"))[row] == "A"
   tab.click("Back to the street")
   expect not tab.is_visible("Send a gust through the steam")
 }
