@@ -59,13 +59,15 @@ The button on the followed moth's card sends it back for another try, and so doe
 
 A proof here covers every input, but says nothing about a call that panics. No rule is checked at run time. The proofs hold under every rhythm.
 
+Where a rule is about moving a source, choosing a rhythm or holding the spotlight, the proof covers that step alone. It's only tested that a drag, a tap, a button or a key takes the right step, and does nothing else to the sources, the wind or the spotlight.
+
 ### A moth never steers by a source that it hasn't smelled
 
 Proved:
 - In each tick, all that reaches a moth is what it senses, the wind where it is, and the edges of the street. That holds whatever it's doing, and however old it is.
 - If it smells nothing, its senses are the same wherever the sources are. If it does smell something, it's told only which scent, and whether it can drink.
 - It only smells a scent whose source it's touching, or whose steam is in its own square of the air.
-- The wind's next tick doesn't depend on the sources, and moving, hanging or taking down a source changes nothing else.
+- The wind's next tick doesn't depend on the sources. Moving, hanging or taking down a source leaves the wind, the steam and the moths as they were.
 - A moth starts with no trail. After each tick it's following no scent, the one it was following, or the one it has just smelled. It only lands on a source that it smells.
 
 Only tested: how near a moth has to be to touch a source, that a square is one unit wide, that steam comes from its own source, and that thick steam is smelled while the gaps in it aren't. Twin worlds, with a source moved or added, test the whole rule from end to end.
@@ -77,7 +79,7 @@ The proofs leave out where the viewer stirs the wind, and so where the gust key 
 Proved, with a sweep's width measured by how long it lasts:
 - A whiff ends the sweep, and makes a searching moth surge unless its fuel runs out in that tick.
 - Without a whiff, each sweep is longer than the last and goes the other way.
-- Each gap that ends in a whiff, or in giving up, moves the gap that the moth expects of the scent it was following a quarter of the way toward it. A gap of over three seconds counts as three. What it has learned lasts through meals, falls and the edges of the street.
+- A moth learns from each gap that ends in a whiff, or in giving up. What it expects of the scent that it was following moves a quarter of the way toward that gap. A gap of over three seconds counts as three. What it has learned lasts through meals, falls and the edges of the street.
 - Sweep for sweep, a moth that expects longer gaps of the scent it's following never sweeps narrower. What it expects of the others makes no difference.
 
 Proved of its flight, in winds of up to 1,000 units a second, where the breeze is about 10:
@@ -94,7 +96,8 @@ The narrowing toward a source is only tested too, and only on Natural. Most of i
 Proved:
 - It holds for every moth, and for the swarm's totals, which leave no moth out.
 - Every tick of searching or drifting burns fuel, and no other tick does. Between ticks, only Hunt again burns any. A moth only gains fuel while it's drinking at a source, or sipping dew after it has reached the ground.
-- A searching moth lands on any source that it smells and tastes. Unless it's sent to hunt again, it drinks until it's full or is no longer touching the source, and once full it drifts until it's hungry.
+- A searching moth lands on any source that it smells and tastes. Unless it's sent to hunt again, it drinks until it's full or no longer tastes that source, and once full it drifts until it's hungry.
+- A moth tastes only one of the sources that it's touching. So where two baskets overlap, one of them can cut short a meal at the other.
 - No order from the viewer but Hunt again changes a moth, and nor does a new shape of window or a new picture. No order or frame loses a moth, or lowers what it has drunk or burned.
 
 Only tested: that a moth usually stays on its source until it's full, that the page prints the totals correctly, and that it keeps the same swarm when the GPU is lost and found.
@@ -114,34 +117,41 @@ Proved:
 - They add up to the count that "After violet" and the like give, and each bar counts the followers whose expected gap for that scent falls in it.
 - The median of a chart's gaps is the lower middle one, and there's none only if there are no gaps.
 
-Only tested: that the page draws those bars and prints that median, and that a moth's card gives its three gaps and marks the one in use.
+Only tested: that every source has a chart, that its median is taken from that scent's followers, that the page draws the bars and prints the median, and that a moth's card gives its three gaps and marks the one in use.
 
 ### A source keeps to its rhythm
 
 Proved:
-- Counting its ticks from the choice, Pulsing rests for 30 after each 15, and Slow for 60, however many there have been. Natural and Steady never rest.
-- Every source's count, a basket's as well as the grate's, goes up by exactly one in each of the street's ticks, so it never slips.
-- What a source gives off while it rests is never smelled.
+- From the moment that it's chosen, Pulsing breathes for 15 ticks and rests for 30, over and over. Slow breathes for 15 and rests for 60. Natural and Steady never rest.
+- Every source, a basket as well as the grate, moves on through its rhythm by exactly one in each of the street's ticks, so it never slips.
+- A resting source gives off only clean air, and clean air is never smelled.
 - A new source is Natural. Choosing the rhythm that it has, moving it and resizing the window all leave it just as far through its rhythm.
 
-Only tested: that each source's steam follows its own count, tick by tick for ten minutes, that there's steam in every tick of a breath and no break in Steady's, that a breath tapers, that a source glows with its breath and shows no steam in between, and all that the buttons and keys do.
+It isn't proved that hanging or taking down a basket leaves the other sources' rhythms alone.
+
+Only tested: that each source's steam follows its own rhythm, tick by tick for ten minutes, that the clean air stays clean as it drifts, that there's steam in every tick of a breath and no break in Steady's, that a breath tapers, that a source glows with its breath and shows no steam in between, and all that the buttons and keys do.
 
 ### Hunt again changes no other moth, and nothing that this one expects
 
 Proved:
 - It changes only the followed moth, and no moth at all if none is followed, or if that one is falling or sipping dew.
 - Otherwise the moth is left searching, with no trail, and has burned just what it had over 1,500 drops. What it expects of each scent, its heading and the wind that it feels are as they were.
-- Its track starts again with no whiffs. The spotlight is held on it, and no tick ends the hold until it's full or runs dry.
+- Its track starts again with no whiffs. The spotlight doesn't leave it by itself until it's full or runs dry.
 
-Only tested: where it's put down, that the spotlight moves on three seconds after the hold, that no thread joins the two places, and all that the button and the key do, including to a pause and the exposure. So is that the moths fly as before until it's used. Twin worlds of 3,000 moths test the whole rule from end to end.
+Only tested: where it's put down, that the spotlight moves on three seconds after it's full or dry, that no thread joins the two places, that the moths fly as before until Hunt again is used, and all that the button and the key do, including to a pause and the exposure. Twin worlds of 3,000 moths test the whole rule from end to end.
 
 ### The rest
 
-It's proved that the grate is always there, that no scent has two sources, that the breeze is never set to lean more than 72° from straight up, and that only the time that has passed decides how often the world ticks. The breeze wavers by up to 11° about its setting. Nothing else is proved about the wind, the steam or the drawing.
+Proved:
+- The grate is always there, and no scent has two sources.
+- The breeze is never set to lean more than 72° from straight up.
+- The street's pace depends only on the time between frames, however long it has run.
+
+Nothing else is proved about the wind, the steam or the drawing. The breeze wavers by up to 11° about its setting, so it can lean further than 72°. Below about eight frames a second the whole street slows down, rhythms and all.
 
 Only tested: how a moth roams, drifts and falls, that every source stays in sight, that there are 30 ticks to a second, and that the steam still comes in breaths after years.
 
-The page's tests open it on a GPU, and look in the picture for the street, the grate, the baskets, the steam, the moths, their tracks and the dust. They also check that a viewer who asks for reduced motion gets a still picture until they touch it, that the tracks last through a change of window, and that the words and controls keep clear of each other and of the place where the grate starts. That the swarm's figures can be read over steam has only been seen in pictures. The page has only been run on Chromium's software GPU, so its frame rate on a real one hasn't been measured.
+The page's tests open it on a GPU, and look in the picture for the street, the grate, the baskets, the steam, the moths, their tracks and the dust. They also check that a viewer who asks for reduced motion gets a still picture until they touch it, that the tracks last through a change of window, and that the words and controls keep clear of each other and of the place where the grate starts. On a touch screen, where the buttons are larger, that last check covers only the moth's card. That the swarm's figures can be read over steam has only been seen in pictures. The page has only been run on Chromium's software GPU, so its frame rate on a real one hasn't been measured.
 
 ## What the brief left open
 
