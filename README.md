@@ -15,17 +15,20 @@ The toolbar also pauses the street and starts a new exposure, and `?` lists the 
     stet prove    # proves the claims
     stet test     # runs the tests, some of them in Chromium
 
-## A question for the owner
-
-**Should the fuel that a heavy moth sheds count as burned?** Hunt again leaves a moth at most 1,500 drops, and the ticket doesn't say where the rest goes. Fuel drunk has to equal fuel carried plus fuel burned, so here it's burned on the spot, and the swarm's "burned" goes up by that much.
-
 ## What the owner has settled
 
-- **It's enough that the band of tracks narrows.** Near the grate a single leg of a zigzag is only 9 to 25% narrower, and near a rival it may be no narrower at all: in a square window it's about 30% wider near the honeysuckle.
+- **A narrowing band of tracks is enough, under every rhythm.** A single leg of a zigzag is at best a quarter narrower near the grate. Near a rival, or on Steady or Slow, it may be wider.
 - **The gust key aims at the grate's steam.** That makes the wind depend on where the grate is, as it does when a hand sweeps through the steam.
 - **A moth may slip off its meal.** About one in twenty does.
 - **The tracks may be lost with the GPU.** They're kept only there, so if the browser takes it away, as it can after a long sleep, even a paused picture starts a new exposure.
 - **Choosing the rhythm that a source already has ends a pause.** The source goes on as it was.
+- **Fuel that a heavy moth sheds counts as burned.**
+- **An overlapping basket may cut a meal short.**
+- **A moth may be put down, or fly, behind the words and controls.**
+- **A tap that closes the Rhythms panel also reaches the street.**
+- **A gust turns the breeze,** as a sweep does.
+- **Orders given while the GPU is away may be dropped.**
+- **The letter keys need a Latin keyboard.**
 
 ## Rhythms, and what the moths learn of them
 
