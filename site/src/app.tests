@@ -875,3 +875,81 @@ test "while the moth is falling or sipping dew, neither A nor its button does an
     tab.press("p")
   }
 }
+
+fn place_of(tab: BrowserTab, x: F64, y: F64) -> Vec2 {
+  window = tab.bounding_box(css("canvas"))
+  view = street.view_for(F32(window.width / window.height))
+  street.place_at(view, vec2(F32(x / window.width), F32(y / window.height)))
+}
+
+fn across(at: Vec2) -> List<Vec2> { line_of(at - vec2(3, 0), at + vec2(3, 0)) }
+
+fn has_baskets_at(tab: BrowserTab, honeysuckle: Vec2, jasmine: Vec2) -> Bool {
+  share_of(tab, across(honeysuckle), is_golden) > 0.3
+    and share_of(tab, across(jasmine), is_green) > 0.3
+}
+
+fn turn(tab: BrowserTab, width: Int, height: Int) {
+  tab.resize(width, height)
+  wait(125ms)
+}
+
+// Returns where the honeysuckle and the jasmine are. Both are too far out for an upright window.
+fn hang_both_on_the_right(tab: BrowserTab) -> (Vec2, Vec2) {
+  (honeysuckle, jasmine) = (place_of(tab, 560.0, 200.0), place_of(tab, 690.0, 200.0))
+  for at in [honeysuckle, jasmine] { tap(tab, at) }
+  skip(tab, 3s)
+  (honeysuckle, jasmine)
+}
+
+test "a paused phone that's turned upright and back has its three sources where they were" {
+  set_time_limit(4m)
+  tab = open_street(width: 844, height: 390)
+  (honeysuckle, jasmine) = hang_both_on_the_right(tab)
+  grate = vec2(place_of(tab, 143.5, 0.0).x, -15)
+  tab.click("Pause")
+  wait(125ms)
+  places = [grate, honeysuckle, jasmine].flat_map(at => across(at)) + line_of(grate, jasmine)
+  colors = places.map(at => color_at(tab, at))
+  turn(tab, 390, 844)
+  turn(tab, 844, 390)
+  expect places.map(at => color_at(tab, at)) == colors
+
+  tab.click("Play")
+  skip(tab, 1s)
+  expect has_grate_at(tab, grate) and has_baskets_at(tab, honeysuckle, jasmine)
+}
+
+test "a paused window that narrows and widens again has its grate where it was" {
+  set_time_limit(4m)
+  tab = open_street()
+  tab.click("Pause")
+  wait(125ms)
+  grate = vec2(place_of(tab, 136.0, 0.0).x, -15)
+  colors = across(grate).map(at => color_at(tab, at))
+  turn(tab, 380, 760)
+  turn(tab, 800, 500)
+  expect across(grate).map(at => color_at(tab, at)) == colors
+
+  tab.click("Play")
+  skip(tab, 1s)
+  expect has_grate_at(tab, grate)
+}
+
+test "a playing phone that's turned keeps its baskets apart, and puts back what wasn't moved" {
+  set_time_limit(4m)
+  tab = open_street(width: 844, height: 390)
+  (honeysuckle, jasmine) = hang_both_on_the_right(tab)
+  tab.resize(390, 844)
+  skip(tab, 1s)
+  expect has_grate_at(tab, vec2(-32, -15))
+  expect has_baskets_at(tab, vec2(32, honeysuckle.y), vec2(20, jasmine.y))
+
+  tab.press("right")
+  skip(tab, 1s)
+  expect has_grate_at(tab, vec2(-24, -15))
+
+  tab.resize(844, 390)
+  skip(tab, 1s)
+  expect has_grate_at(tab, vec2(-24, -15)) and has_baskets_at(tab, honeysuckle, jasmine)
+}
