@@ -633,3 +633,73 @@ test "a minute after one moth is sent to hunt again, the other 2,999 are just as
   run_for(edit other, 60)
   for k in 0..3000 { expect (one.moths[k] == other.moths[k]) == (k != number) }
 }
+
+// Any window from the tallest to the widest, with about as many upright ones as not.
+fn shape_of(drawn: u8) -> F32 { 0.25 + (F32(drawn) / 117).powi(2) }
+
+// The baskets are hung anywhere in the window, even on top of each other.
+fn street_with_baskets(shape: u8, honeysuckle: (u8, u8), jasmine: (u8, u8)) -> World {
+  var world = World.new(shape_of(shape), 1, moths: 0)
+  for (scent, (x, y)) in [(Scent.honeysuckle, honeysuckle), (Scent.jasmine, jasmine)] {
+    world.add_source(scent, street.place_at(world.view, vec2(F32(x), F32(y)) / 255))
+  }
+
+  world
+}
+
+test "whatever came before a pause, each window shows the same sources every time that it's back" (
+  start: (u8, (u8, u8), (u8, u8)),
+  steps: List<(Meddling, Bool)>,
+  shapes: List<u8>,
+) {
+  set_time_limit(3m)
+  var world = street_with_baskets(start.0, start.1, start.2), aspect = shape_of(start.0)
+  for (meddling, is_paused) in steps {
+    meddle(edit world, meddling)
+    if meddling is :resize(shape) { aspect = F32(shape) / 32 }
+    if not is_paused { world.tick() }
+  }
+
+  var seen: List<(F32, List<Source>)> = [(aspect, world.sources)]
+  for shape in shapes[..min(shapes.size, 4)] + [0] {
+    world.resize(shape_of(shape))
+    seen.push((shape_of(shape), world.sources))
+  }
+
+  for (again, sources) in seen.reversed() + seen {
+    world.resize(again)
+    expect world.sources == sources
+  }
+}
+
+// How many baskets' widths or heights there are from one to the other, as they're drawn.
+fn spacing(one: Vec2, other: Vec2) -> F32 { ((one - other) / vec2(10, 11)).max_abs_component() }
+
+test "in any run of windows, a source is where it was put if there's room, and baskets stay apart" (
+  start: (u8, (u8, u8), (u8, u8)),
+  steps: List<(u8, Scent?, Bool)>,
+) {
+  set_time_limit(3m)
+  var world = street_with_baskets(start.0, start.1, start.2)
+  var put = world.sources.map(source => source.goal), least = min(spacing(put[1], put[2]), 1)
+  for (shape, moved, is_paused) in steps + [(255, none, true)] {
+    world.resize(shape_of(shape))
+    if not is_paused { world.tick() }
+    expect has_sources_in_sight(world)
+    for k, at in put {
+      has_room = at.x.abs() <= world.view.size.x / 2 - 6 and at.y >= 10 - world.view.size.y
+      if has_room { expect world.sources[k].goal == at }
+    }
+
+    expect spacing(world.sources[1].goal, world.sources[2].goal) >= least
+
+    // Moving one source leaves the others where they're seen.
+    scent = moved else continue
+    (k, before) = (Int(scent), copy world.sources)
+    world.move_source(scent, before[k].goal - vec2(if before[k].goal.x > 0 { 8 } else { -8 }, 0))
+    goals = world.sources.map(source => source.goal)
+    expect [0, 1, 2].all(other => other == k or goals[other] == before[other].goal)
+    put[k] = goals[k]
+    least = min(min(spacing(put[1], put[2]), spacing(goals[1], goals[2])), 1)
+  }
+}
