@@ -58,6 +58,12 @@ The button on the followed moth's card sends it back for another try, and so doe
 - The spotlight stays on it until it's full or runs dry, and moves on three seconds later.
 - While it's falling or sipping dew, the button is disabled. Then, or with no moth followed, A does nothing, and a pause goes on.
 
+## The window
+
+- A source that a smaller window pushes in goes back when there's room, paused or playing, unless it has been moved since. A key or a drag that gets it nowhere, as against the window's edge, isn't a move.
+- Meanwhile it stays in the window. If two baskets are pushed together, the one that's further from its place steps aside. Room is up to the window alone, so a basket goes back even if the viewer has put the other one there.
+- A paused picture comes back exactly after any changes of window, unless the GPU was lost. While the street is playing, each change softens the old tracks a little, and crops those that no longer fit.
+
 ## The rules
 
 A proof here covers every input, but says nothing about a call that panics. No rule is checked at run time. The proofs hold under every rhythm.
@@ -167,7 +173,6 @@ The page's tests open it on a GPU, and look in the picture for the street, the g
 - Hunt again goes by the breeze as it blows at that moment, without its eddies. Turning the spotlight off and on picks a moth afresh, even in the middle of such a hunt.
 - Shift+R with no basket ends a pause, as Shift and an arrow does.
 - Where two baskets overlap, a moth tastes the one that was hung first. A tap never hangs one on top of another.
-- A paused picture comes back exactly after any change of window. While the street is playing, each change softens the old tracks a little, and crops those that no longer fit.
 - The first finger on the screen carries or stirs, and others do nothing.
 - A source on Natural or Steady is always breathing out, so it glows evenly.
 - A chart is scaled to its tallest bar. A moth that's following no scent has no gap marked on its card.
@@ -181,7 +186,7 @@ It's all in site/src. The world moves on the CPU, 30 ticks a second, and the GPU
 |-|-|
 | search, mind, fuel | A moth's rules, in whole numbers, with their claims |
 | moth | Its flight, with its claims. It's handed its senses and the wind, and can't see anything else |
-| wind, plume, air, source, rhythm, world | The street's air, and what there is to smell in it |
+| wind, plume, air, source, arrangement, rhythm, world | The street's air, and what there is to smell in it |
 | hand, spotlight, census, chart, portrait | What the viewer does, and what they're told |
 | draw/ | The shaders, starting from picture.stet. There are no images |
 | app, stage, show, toolbar, readouts, rhythm_panel, help | The page |

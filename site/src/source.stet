@@ -8,13 +8,14 @@ import ./street { curb_y, tick_seconds }
 // A moth that's this near can drink.
 pub const reach: F32 = 4.4
 
-// It glides toward `goal`, which is where the viewer last put it. `age` is in seconds, and is only
-// good for fading in, since it stops growing after some days. `rhythm_ticks` counts the ticks
-// since its rhythm was chosen.
+// `home` is where the viewer last put it. It glides toward `goal`, which is its home unless the
+// window has no room for it there. `age` is in seconds, and is only good for fading in, since it
+// stops growing after some days. `rhythm_ticks` counts the ticks since its rhythm was chosen.
 pub data Source {
   scent: Scent,
   at: Vec2,
   goal: Vec2,
+  home: Vec2,
   age: F32 = 0,
   rhythm: Rhythm = :natural,
   rhythm_ticks: Int = 0,
@@ -24,7 +25,7 @@ pub fn Source.new(scent: Scent, near: Vec2, view: Camera2d) -> Source {
   claim result.scent == scent and result.rhythm == :natural
 
   at = allowed_place(scent, near, view)
-  Source { scent, at, goal: at }
+  Source { scent, at, goal: at, home: at }
 }
 
 // Every source stays in sight. The grate stays in the road, and a basket stays above it.
@@ -39,19 +40,23 @@ pub fn allowed_place(scent: Scent, wanted: Vec2, view: Camera2d) -> Vec2 {
   wanted.max(vec2(-side, top)).min(vec2(side, bottom))
 }
 
+// A move that gets nowhere, as against the window's edge, doesn't give it a new home.
 pub fn Source.move_to(edit self, wanted: Vec2, view: Camera2d) {
-  claim identical(self, Source { ..old self, goal: @goal })
+  claim identical(self, Source { ..old self, goal: @goal, home: @home })
 
-  @goal = allowed_place(@scent, wanted, view)
+  place = allowed_place(@scent, wanted, view)
+  if place != @goal { (@goal, @home) = (place, place) }
 }
 
-// It doesn't glide back into a new window, since the street may be paused.
-pub fn Source.stay_in(edit self, view: Camera2d) {
-  claim identical(self, Source { ..old self, at: @at, goal: @goal })
-
-  @at = allowed_place(@scent, @at, view)
-  @move_to(@goal, view)
+// Whether it's at home or on its way there, and this window has room for it all the way.
+pub fn Source.is_at_home_in(self, view: Camera2d) -> Bool {
+  @goal == @home and [@at, @home].all(place => allowed_place(@scent, place, view) == place)
 }
+
+// How far the window has pushed it from home.
+pub fn Source.push(self) -> F32 { (@goal - @home).length() }
+
+pub fn Source.jump_to(edit self, place: Vec2) { (@at, @goal) = (place, place) }
 
 pub fn Source.choose(edit self, chosen: Rhythm) {
   claim if chosen == old @rhythm {

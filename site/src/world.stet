@@ -1,6 +1,7 @@
 // Everything that moves in the street. It's all on the CPU, and draw/picture.stet draws it.
 import shading { Camera2d, Vec2, vec2 }
 import ./air { Air }
+import ./arrangement
 import ./dust { Dust }
 import ./mind { Senses }
 import ./moth { Moth }
@@ -18,6 +19,10 @@ const ticks_per_day = 24 * 60 * 60 * ticks_per_second
 // A pointer that's this near a source picks it up.
 const grab_distance: F32 = 7
 
+// A run of new windows, in which nothing else has happened to the sources. It began in `view`,
+// where they were as in `first`, and it has left them as in `latest`.
+data Detour { view: Camera2d, first: List<Source>, latest: List<Source> }
+
 // There's a plume for every scent, since one drifts on after its source has gone.
 pub type World {
   pub readonly view: Camera2d,
@@ -28,6 +33,7 @@ pub type World {
   pub readonly dust: Dust,
   pub readonly ticks: Int = 0,
   air: Air,
+  detour: Detour,
 }
   claim @plumes.size == Scent.all.size and every k, plume in @plumes { Int(plume.scent) == k }
   // The grate is always there, and no scent has two sources.
@@ -46,19 +52,30 @@ pub fn World.new(aspect: F32, seed: u32, moths: Size = moth_count) -> World {
     moths: List.filled_by(moths, k => Moth.new(seed *% 65_536 +% u32.wrap(k), view)),
     dust: Dust(),
     air: Air.new(view),
+    detour: Detour { view, first: [], latest: [] },
   }
 
   for _ in 0..8 * ticks_per_second { world.blow() }
   world
 }
 
+// A paused picture comes back exactly, even if a source was gliding or had stepped aside in it.
 pub fn World.resize(edit self, aspect: F32) {
   claim identical(@moths, old @moths) and keeps_rhythms(old @sources, @sources, ticks: 0)
+
+  // No window makes a source forget where the viewer put it.
+  claim every k, was in old @sources { identical(@sources[k].home, was.home) }
+
+  if @sources != @detour.latest {
+    @detour = Detour { view: @view, first: @sources, latest: [] }
+  }
 
   @view = street.view_for(aspect)
   @wind.resize(@view, u32.wrap(@ticks))
   @air = Air.new(@view)
-  for edit source in @sources { source.stay_in(@view) }
+  placed = if @view == @detour.view { @detour.first } else { arrangement.fit(@detour.first, @view) }
+  for k, edit source in @sources { (source.at, source.goal) = (placed[k].at, placed[k].goal) }
+  @detour.latest = @sources
 }
 
 // Each source has the rhythm that it had, and is exactly this many ticks further through it.

@@ -703,3 +703,26 @@ test "in any run of windows, a source is where it was put if there's room, and b
     least = min(min(spacing(put[1], put[2]), spacing(goals[1], goals[2])), 1)
   }
 }
+
+test "a source that's pushed in and back keeps its rhythm, and a key that can't move it is no move" {
+  var world = World.new(2.16, 1, moths: 0)
+  world.add_source(:honeysuckle, vec2(35, -49))
+  world.add_source(:jasmine, vec2(69, -49))
+  for scent in Scent.all { world.choose_rhythm(scent, :slow) }
+  var twin = copy world
+  world.resize(0.46)
+  world.nudge_grate(vec2(-8, 0))
+  run_for(edit world, 1)
+  world.resize(2.16)
+  run_for(edit twin, 1)
+  expect world.sources == twin.sources
+}
+
+test "a paused source that's gliding stays as it is in a window that has room for it" {
+  var world = World.new(1.6, 1, moths: 0)
+  world.nudge_grate(vec2(8, 0))
+  world.tick()
+  before = copy world.sources
+  world.resize(2)
+  expect world.sources == before and before[0].at != before[0].goal
+}
