@@ -953,3 +953,33 @@ test "a playing phone that's turned keeps its baskets apart, and puts back what 
   skip(tab, 1s)
   expect has_grate_at(tab, vec2(-24, -15)) and has_baskets_at(tab, honeysuckle, jasmine)
 }
+
+// These places are only lit if the street is drawn to the window's own shape.
+fn has_round_moon(tab: BrowserTab) -> Bool {
+  window = tab.bounding_box(css("canvas"))
+  size = street.view_for(F32(window.width / window.height)).size
+  moon = vec2(size.x * -0.14, -45 - size.y * 0.4)
+  [vec2(-2.7, 0), vec2(0, 3)].all(offset => color_at(tab, moon + offset).b > 150)
+    and [vec2(-4.5, 0), vec2(0, 4.5)].all(offset => color_at(tab, moon + offset).b < 130)
+}
+
+test "a phone that sleeps one way up and wakes the other has the same swarm, in the new shape" {
+  set_time_limit(4m)
+  tab = open_street()
+  tab.set_gpu_drawing(false)
+  wait(2s)
+  tab.lose_gpu(missing_for: 1s)
+  wait(500ms)
+  tab.resize(380, 760)
+  tab.set_gpu_drawing(true)
+  wait(1750ms)
+  expect has_round_moon(tab)
+
+  // A new swarm would have burned no more than one that has only just been opened.
+  burned = tab.texts(css(".ledger dd"))[2].replace(",", "").to_int() else 0
+  expect burned > twin_so_far().0.moths.sum(moth => moth.mind.tank.burned) + 100_000
+
+  drag(tab, vec2(-32, -15), vec2(10, -18))
+  skip(tab, 1s)
+  expect has_grate_at(tab, vec2(10, -18))
+}
