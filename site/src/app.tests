@@ -983,3 +983,26 @@ test "a phone that sleeps one way up and wakes the other has the same swarm, in 
   skip(tab, 1s)
   expect has_grate_at(tab, vec2(10, -18))
 }
+
+// The GPU is back two seconds after it's lost, or four if it's missing for three.
+test "whenever the window turns, around the GPU's going and coming, the street has its shape" {
+  set_time_limit(6m)
+  is_paused = each(false, true)
+  tab = open_street(wants_less_motion: is_paused, width: 380, height: 760)
+  expect has_round_moon(tab)
+  figures = tab.texts(css(".ledger dd"))
+  for (turns_after, missing_for, back_after, width, height) in [
+    (500ms, 1s, 2s, 760, 380),
+    (0ms, 1s, 2s, 380, 570),
+    (2500ms, 3s, 4s, 500, 400),
+    (2s, 1s, 2s, 320, 640),
+  ] {
+    tab.lose_gpu(missing_for: missing_for)
+    wait(turns_after)
+    tab.resize(width, height)
+    wait(back_after - turns_after + 375ms)
+    expect has_round_moon(tab)
+    expect tab.is_visible("Play") == is_paused
+    expect (tab.texts(css(".ledger dd")) == figures) == is_paused
+  }
+}
