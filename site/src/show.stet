@@ -116,7 +116,8 @@ pub fn Show.play(edit self, canvas: HTMLCanvasElement, seconds: F64) {
     ticks: @world.ticks - old @world.ticks,
   )
 
-  if not @picture.fits(canvas) {
+  // A new GPU's picture fits the canvas from the start, though the world may not.
+  if not @picture.fits(canvas) or @world.view != street.view_for(aspect_of(canvas)) {
     @world.resize(aspect_of(canvas))
     @picture.resize(canvas, @world.view)
   }
