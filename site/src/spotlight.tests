@@ -90,3 +90,46 @@ test "the spotlight stays on a moth that finds the grate, until three seconds af
 
   expect_to_move_on_in_three_seconds(edit world, edit spotlight)
 }
+
+fn can_be_seen(moth: Moth, world: World) -> Bool {
+  moth.at.x.abs() < world.view.size.x / 2 and -world.view.size.y < moth.at.y < 0
+}
+
+fn surges(moth: Moth) -> Bool {
+  moth.mind.activity == :searching and moth.mind.search.is_surging()
+}
+
+// Follows moths for a minute, checks each one as it's picked, and returns their numbers.
+fn picks_in_a_minute(edit world: World) -> List<Int> {
+  var spotlight = Spotlight.new(world), picks = List<Int>()
+  for _ in 0..60 * ticks_per_second {
+    if picks.last() != spotlight.number {
+      moth = world.moths[spotlight.number]
+      expect can_be_seen(moth, world)
+      expect surges(moth)
+        or not world.moths.any(other => can_be_seen(other, world) and surges(other))
+      picks.push(spotlight.number)
+    }
+
+    play(edit world, edit spotlight, 1)
+  }
+
+  picks
+}
+
+test "with the grate at the downwind edge, each moth that's picked is in the window" {
+  set_time_limit(4m)
+  var world = World.new(each(F32(960) / 540, F32(380) / 740), 1)
+  for _ in 0..20 { world.nudge_grate(shading.vec2(8, 0)) }
+  for _ in 0..20 * ticks_per_second { world.tick() }
+  expect picks_in_a_minute(edit world).size >= 3
+}
+
+// These numbers were taken before the spotlight looked anywhere but in the middle of the window.
+test "with the grate where it starts, the same moths are picked as always" {
+  set_time_limit(4m)
+  (aspect, before) = each((F32(960) / 540, "120 732 2908"), (F32(380) / 740, "629 919 2766"))
+  var world = World.new(aspect, 1)
+  for _ in 0..20 * ticks_per_second { world.tick() }
+  expect picks_in_a_minute(edit world).map(number => "{number}").join(" ") == before
+}
