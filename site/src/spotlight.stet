@@ -26,6 +26,8 @@ pub type Spotlight {
 // Picks the moth with the longest hunt ahead of it: of those in sight that are surging, the one
 // that's furthest downwind. The world has to have a moth.
 pub fn Spotlight.new(world: World) -> Spotlight {
+  claim is_good_pick(world.moths[result.number], world)
+
   number = List.filled_by(world.moths.size, k => k).max_by(k => {
     moth = world.moths[k]
     is_in_sight = (street.uv_of(world.view, moth.at) - 0.5).max_abs_component() < 0.4
@@ -38,7 +40,29 @@ pub fn Spotlight.new(world: World) -> Spotlight {
   spotlight
 }
 
+// It's in the window if any moth is, and it's surging if any there is.
+spec fn is_good_pick(picked: Moth, world: World) -> Bool {
+  every moth in world.moths {
+    if is_in_window(moth, world) {
+      is_in_window(picked, world) and (is_surging(picked) or not is_surging(moth))
+    }
+  }
+}
+
+fn is_in_window(moth: Moth, world: World) -> Bool { off_center(moth, world) < 0.5 }
+
+// It's 0 in the middle of the window, and a half at any edge.
+fn off_center(moth: Moth, world: World) -> F32 {
+  (street.uv_of(world.view, moth.at) - 0.5).max_abs_component()
+}
+
+fn is_surging(moth: Moth) -> Bool {
+  moth.mind.activity == :searching and moth.mind.search.is_surging()
+}
+
 pub fn Spotlight.tick(edit self, world: World) {
+  claim @number == old @number or is_good_pick(world.moths[@number], world)
+
   // A hold ends only when the moth is full or runs dry, and the wait to move on starts from there.
   spec is_done = world.moths[old @number].mind.activity is :sated | :spent
   claim if old @is_held {

@@ -133,3 +133,24 @@ test "with the grate where it starts, the same moths are picked as always" {
   for _ in 0..20 * ticks_per_second { world.tick() }
   expect picks_in_a_minute(edit world).map(number => "{number}").join(" ") == before
 }
+
+// There are so few moths that often none is surging, or none that's near the middle.
+test "wherever the grate, the breeze and the window's edges are, the pick is one to watch" (
+  grate: i8,
+  lean: i8,
+  shape: u8,
+  seed: u32,
+) {
+  set_time_limit(3m)
+  var world = World.new(1.6, seed, moths: 30)
+  world.move_source(:violet, shading.vec2(F32(grate), -15))
+  world.lean_breeze(F32(lean) / 100)
+  for tick in 0..120 {
+    if tick == 60 { world.resize(F32(shape) / 64) }
+    world.tick()
+    picked = world.moths[Spotlight.new(world).number]
+    in_sight = world.moths.filter(moth => can_be_seen(moth, world))
+    expect can_be_seen(picked, world) == not in_sight.is_empty()
+    expect surges(picked) or not in_sight.any(moth => surges(moth))
+  }
+}
