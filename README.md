@@ -64,6 +64,7 @@ The button on the followed moth's card sends it back for another try, and so doe
 - Meanwhile it stays in the window. If two baskets are pushed together, the one that's further from its place steps aside. Room is up to the window alone, so a basket goes back even if the viewer has put the other one there.
 - A paused picture comes back exactly after any changes of window, unless the GPU was lost. While the street is playing, each change softens the old tracks a little, and crops those that no longer fit.
 - The street is drawn to the window's shape, even if that changed while the GPU was away.
+- Follow a moth picks one that's in the window, and a surging one if any there is surging.
 
 ## The rules
 

@@ -19,7 +19,9 @@ fn around_basket(at: Vec2) -> Area {
 // The nearest place to `wanted` where a source may be, and that's in none of these areas. That's
 // always straight up, down or across from it, or at a corner where two outlines meet.
 fn nearest_clear(scent: Scent, wanted: Vec2, taken: [Area], view: Camera2d) -> Vec2? {
-  claim if result is some(at) { every area in taken { not area.has(at) } }
+  claim if result is some(at) {
+    every area in taken { not area.has(at) }
+  }
 
   corners = [wanted] + taken.flat_map(area => [area.low, area.high])
   corners

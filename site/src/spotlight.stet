@@ -23,17 +23,17 @@ pub type Spotlight {
 }
   claim if @is_held { @idle_ticks == 0 }
 
-// Picks the moth with the longest hunt ahead of it: of those in sight that are surging, the one
-// that's furthest downwind. The world has to have a moth.
+// Picks the most promising moth.
 pub fn Spotlight.new(world: World) -> Spotlight {
-  claim is_good_pick(world.moths[result.number], world)
+  require world.moths.size > 0
+  claim is_good_pick(world.moths[result.number], world.moths, world)
 
-  number = List.filled_by(world.moths.size, k => k).max_by(k => {
-    moth = world.moths[k]
-    is_in_sight = (street.uv_of(world.view, moth.at) - 0.5).max_abs_component() < 0.4
-    is_hunting = moth.mind.activity == :searching and moth.mind.search.is_surging()
-    (is_in_sight and is_hunting, moth.at.dot(world.wind.breeze))
-  }) else panic("there are no moths")
+  var number: Size = 0
+  for k, moth in world.moths {
+    invariant is_good_pick(world.moths[number], world.moths[..k], world)
+
+    if promise_of(moth, world) > promise_of(world.moths[number], world) { number = k }
+  }
 
   var spotlight = Spotlight { number }
   spotlight.follow(world.moths[number])
@@ -41,12 +41,19 @@ pub fn Spotlight.new(world: World) -> Spotlight {
 }
 
 // It's in the window if any moth is, and it's surging if any there is.
-spec fn is_good_pick(picked: Moth, world: World) -> Bool {
-  every moth in world.moths {
+spec fn is_good_pick(picked: Moth, among: [Moth], world: World) -> Bool {
+  every moth in among {
     if is_in_window(moth, world) {
       is_in_window(picked, world) and (is_surging(picked) or not is_surging(moth))
     }
   }
+}
+
+// Of the moths in the window that are surging, the one that's furthest downwind has the longest
+// hunt ahead of it. But one that's near an edge is soon out of sight.
+fn promise_of(moth: Moth, world: World) -> (Bool, Bool, F32, F32) {
+  margin = 0.5 - max(off_center(moth, world), 0.4)
+  (is_in_window(moth, world), is_surging(moth), margin, moth.at.dot(world.wind.breeze))
 }
 
 fn is_in_window(moth: Moth, world: World) -> Bool { off_center(moth, world) < 0.5 }
@@ -61,7 +68,7 @@ fn is_surging(moth: Moth) -> Bool {
 }
 
 pub fn Spotlight.tick(edit self, world: World) {
-  claim @number == old @number or is_good_pick(world.moths[@number], world)
+  claim @number == old @number or is_good_pick(world.moths[@number], world.moths, world)
 
   // A hold ends only when the moth is full or runs dry, and the wait to move on starts from there.
   spec is_done = world.moths[old @number].mind.activity is :sated | :spent
