@@ -1006,3 +1006,18 @@ test "whenever the window turns, around the GPU's going and coming, the street h
     expect (tab.texts(css(".ledger dd")) == figures) == is_paused
   }
 }
+
+test "on a narrow touch screen the toolbar fits, and a finger can drag the grate from its middle" {
+  set_time_limit(4m)
+  (width, height) = each((320, 568), (344, 882))
+  tab = open_street(width: width, height: height, has_touch_screen: true)
+  (bar, grate) = (tab.bounding_box(css(".toolbar")), first_grate(tab, width, height))
+  expect is_inside(bar, tab.bounding_box(css("canvas"))) and not overlaps(bar, grate)
+
+  (x, y) = (grate.x + grate.width / 2.0, grate.y + grate.height / 2.0)
+  tab.finger_down(css("canvas"), x, y)
+  tab.finger_move(css("canvas"), x + 100.0, y)
+  tab.finger_up()
+  skip(tab, 1s)
+  expect has_grate_at(tab, place_of(tab, x + 100.0, y))
+}
