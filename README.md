@@ -14,6 +14,7 @@ The toolbar also pauses the street and starts a new exposure, and `?` lists the 
     stet run      # serves it at http://127.0.0.1:8080
     stet prove    # proves the claims
     stet test     # runs the tests, some of them in Chromium
+    stet test --scripts  # also checks the layout with larger text, which needs Python
 
 ## What the owner has settled
 
@@ -65,6 +66,10 @@ The button on the followed moth's card sends it back for another try, and so doe
 - A paused picture comes back exactly after any changes of window, unless the GPU was lost. While the street is playing, each change softens the old tracks a little, and crops those that no longer fit.
 - The street is drawn to the window's shape, even if that changed while the GPU was away.
 - Follow a moth picks one that's in the window, and a surging one if any there is surging.
+
+This holds in windows of at least 320x568 or 568x320, with the browser's text from 16 to 20 px:
+
+- The words and controls are inside the window, clear of each other and of the place where the grate starts, with a mouse or a touch screen. Text grows less than the browser asks where there's no room: to 18 px at 360x640, and not at all at 320x568.
 
 ## The rules
 

@@ -10,6 +10,11 @@
   --edge: 1.5rem;
 }
 
+/* Everything is measured in rems, the breaks too, so larger text is laid out as a smaller window
+   would be. It stops growing where that window would be under 320 by 568, either way up. */
+html { font-size: min(1rem, max(16px, min(100svmin / 20, 100svmax / 35.5))); }
+body { container-type: size; }
+
 html, body { margin: 0; height: 100%; overflow: hidden; color: var(--ink); background: #05060f; }
 canvas { position: fixed; inset: 0; width: 100%; height: 100%; touch-action: none; cursor: crosshair; }
 
@@ -81,6 +86,8 @@ aside dd { font-variant-numeric: tabular-nums; }
   display: flex;
   align-items: center;
   gap: 0.15rem;
+  width: max-content;
+  max-width: calc(100% - 27rem);
   padding: 0.3rem;
   border: 1px solid rgb(201 164 255 / 0.16);
   border-radius: 2rem;
@@ -90,7 +97,7 @@ aside dd { font-variant-numeric: tabular-nums; }
 .toolbar button { border-radius: 2rem; color: var(--ink); }
 .toolbar .rival svg { color: var(--scent); }
 .toolbar [aria-pressed="true"] { background: color-mix(in srgb, var(--scent, white) 24%, transparent); }
-.breeze { display: flex; align-items: center; gap: 0.4rem; margin: 0; padding: 0 0.6rem; }
+.breeze { display: flex; align-items: center; gap: 0.4rem; min-width: 0; margin: 0; padding: 0 0.6rem; }
 .breeze input { width: 6rem; }
 
 dialog { font-size: 0.9rem; color: var(--ink); background: #121024; }
@@ -98,19 +105,20 @@ dialog p { color: inherit; }
 dialog h2 { font-style: italic; font-weight: 400; outline: none; }
 
 /* The figures move up out of the toolbar's way. */
-@media (max-width: 1000px), (max-height: 480px) {
+@container (max-width: 62.5rem) or (max-height: 30rem) {
   .figures { flex-direction: column; }
+  .toolbar { max-width: calc(100% - 0.5rem); }
 }
 
 /* The charts and choices fold away behind their button. */
-@media (max-width: 640px), (max-height: 480px), (max-width: 1000px) and (max-height: 560px) {
+@container (max-width: 40rem) or (max-height: 30rem) or ((max-width: 62.5rem) and (max-height: 35rem)) {
   .figures > .rhythms { display: none; }
   .unfold { display: inline-flex; }
   .unfolded { display: block; }
 }
 
-@media (max-width: 640px) {
-  :root { --edge: 0.9rem; }
+@container (max-width: 40rem) {
+  main { --edge: 0.9rem; }
   main > header { max-width: calc(100vw - 13.5rem); }
   h1 { font-size: 1.4rem; }
   header p, aside { font-size: 0.72rem; }
@@ -119,12 +127,12 @@ dialog h2 { font-style: italic; font-weight: 400; outline: none; }
   .moth { top: 7.5rem; }
 }
 
-@media (max-width: 400px) {
+@container (max-width: 25rem) {
   .moth { top: 10rem; }
   .unfolded .rhythms { width: calc(100vw - 1rem - 2px); }
 }
 
-@media (max-width: 640px), (max-height: 480px) {
+@container (max-width: 40rem) or (max-height: 30rem) {
   .toolbar { bottom: 0.5rem; gap: 0; }
   .toolbar .rival { padding-inline: 0.6rem; }
   .rival span { position: absolute; width: 1px; height: 1px; overflow: hidden; clip-path: inset(50%); }
@@ -133,11 +141,20 @@ dialog h2 { font-style: italic; font-weight: 400; outline: none; }
 }
 
 /* In a short window the toolbar fills most of the road, so it leaves the grate's side free. */
-@media (max-height: 480px) {
+@container (max-height: 30rem) {
   .toolbar { left: auto; right: 0.5rem; translate: none; }
 }
 
+/* Where the road is shallow, a touch screen's larger buttons have to squeeze in below the grate. */
+@media (pointer: coarse) {
+  @container (max-width: 23.5rem) or (30rem < height <= 35rem) {
+    .toolbar { --control-height: 2.5rem; bottom: 0.25rem; padding: 0.1rem; }
+    .toolbar .icon { flex-shrink: 1; }
+    .breeze { flex-shrink: 0; }
+  }
+}
+
 /* In the shortest, a moth's card moves up to clear the grate. */
-@media (max-height: 360px) {
+@container (max-height: 22.5rem) {
   .moth { top: 6.5rem; padding-block: 0.4rem; }
 }

@@ -1018,6 +1018,9 @@ test "on a narrow touch screen the toolbar fits, and a finger can drag the grate
   tab.finger_down(css("canvas"), x, y)
   tab.finger_move(css("canvas"), x + 100.0, y)
   tab.finger_up()
+
+  // With fewer pixels than a phone has, the grate's slots are too thin for `has_grate_at`.
+  tab.resize(width, height, pixel_ratio: 2.0)
   skip(tab, 1s)
   expect has_grate_at(tab, place_of(tab, x + 100.0, y))
 }
