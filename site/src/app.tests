@@ -1024,3 +1024,83 @@ test "on a narrow touch screen the toolbar fits, and a finger can drag the grate
   skip(tab, 1s)
   expect has_grate_at(tab, place_of(tab, x + 100.0, y))
 }
+
+const words_and_controls = "header, .tally, .moth, .toolbar, .unfold, .figures > .rhythms"
+
+// Where the page's window would have the honeysuckle and the jasmine, if keys hung them in turn.
+fn hung_places(tab: BrowserTab, keys: [Str], lean: Int?) -> (Vec2, Vec2) {
+  window = tab.bounding_box(css("canvas"))
+  var twin = World.new(F32(window.width / window.height), 1, moths: 0)
+  if lean is some(degrees) { twin.lean_breeze(F32(degrees).to_radians()) }
+  for key in keys {
+    if key == "h" { twin.toggle_rival(:honeysuckle) }
+    if key == "j" { twin.toggle_rival(:jasmine) }
+  }
+
+  places = twin.rivals().sorted_by(rival => Int(rival.scent)).map(rival => rival.at)
+  (places[0], places[1])
+}
+
+// All that's drawn of a basket, from the top of its chains to the tips of its tendrils.
+fn basket_box(tab: BrowserTab, at: Vec2) -> BoundingBox {
+  (left, top) = pixel_of(tab, at - vec2(5, 7.9))
+  (right, bottom) = pixel_of(tab, at + vec2(5, 7.5))
+  BoundingBox { x: left, y: top, width: right - left, height: bottom - top }
+}
+
+fn are_in_the_clear(tab: BrowserTab, honeysuckle: Vec2, jasmine: Vec2) -> Bool {
+  (one, other) = (basket_box(tab, honeysuckle), basket_box(tab, jasmine))
+  not overlaps(one, other)
+    and tab.bounding_boxes(css(words_and_controls))
+      .all(box => not overlaps(box, one) and not overlaps(box, other))
+}
+
+test "with the breeze to the left, the buttons hang baskets where a drag can carry them" {
+  set_time_limit(6m)
+  (width, height) = each((1280, 600), (1366, 650))
+  tab = open_street()
+  tab.set_gpu_drawing(false)
+
+  // The clicks come before the new window's first frame.
+  tab.resize(width, height)
+  tab.type("Breeze", "-40")
+  for button in ["Honeysuckle", "Jasmine", "Follow a moth"] { tab.click(button) }
+  wait(125ms)
+  (honeysuckle, jasmine) = hung_places(tab, ["h", "j"], -40)
+  expect are_in_the_clear(tab, honeysuckle, jasmine)
+
+  drag(tab, honeysuckle, vec2(-40, -70))
+  drag(tab, jasmine, vec2(30, -40))
+  skip(tab, 750ms)
+  expect has_baskets_at(tab, vec2(-40, -70), vec2(30, -40))
+  expect chosen_rhythms(tab) == ["Natural", "Natural", "Natural"]
+}
+
+test "on a phone, keys hang baskets where a finger can carry them" {
+  set_time_limit(6m)
+  (width, height, keys, lean) = each(
+    (320, 568, ["h", "j", "f"], none),
+    (380, 740, ["j", "f", "h"], some(-40)),
+    (568, 320, ["f", "j", "h"], some(-40)),
+    (667, 375, ["h", "j", "f"], none),
+  )
+  tab = open_street(width: width, height: height, has_touch_screen: true)
+  tab.set_gpu_drawing(false)
+  if lean is some(degrees) { tab.type("Breeze", "{degrees}") }
+  for key in keys {
+    tab.press(key)
+    wait(125ms)
+  }
+
+  (honeysuckle, jasmine) = hung_places(tab, keys, lean)
+  expect are_in_the_clear(tab, honeysuckle, jasmine)
+
+  for (from, to) in [(honeysuckle, vec2(-25, -85)), (jasmine, vec2(25, -85))] {
+    touch(tab, from, 1)
+    slide(tab, to, 1)
+    tab.finger_up()
+  }
+
+  skip(tab, 750ms)
+  expect has_baskets_at(tab, vec2(-25, -85), vec2(25, -85))
+}
