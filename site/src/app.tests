@@ -1104,3 +1104,32 @@ test "on a phone, keys hang baskets where a finger can carry them" {
   skip(tab, 750ms)
   expect has_baskets_at(tab, vec2(-25, -85), vec2(25, -85))
 }
+
+test "in any window and either breeze, keys hang both baskets clear of all that comes to show" {
+  set_time_limit(6m)
+  tab = open_street(has_touch_screen: each(false, true))
+  tab.set_gpu_drawing(false)
+  for key in ["h", "j", "f", "p"] { tab.press(key) }
+  wait(125ms)
+
+  var hidden = List<Text>()
+  for width in [320, 401, 568, 641, 844, 1001, 1440] {
+    for height in [320, 375, 481, 568, 900] {
+      if max(width, height) < 568 { continue }
+      tab.resize(width, height)
+      for (keys, lean) in [
+        (["h", "j"], 40),
+        (["j", "h"], 40),
+        (["h", "j"], -2),
+        (["j", "h"], -72),
+      ] {
+        (honeysuckle, jasmine) = hung_places(tab, keys, lean)
+        if not are_in_the_clear(tab, honeysuckle, jasmine) {
+          hidden.push("{width}x{height} at {lean}")
+        }
+      }
+    }
+  }
+
+  expect hidden == []
+}
