@@ -67,9 +67,10 @@ The button on the followed moth's card sends it back for another try, and so doe
 - The street is drawn to the window's shape, even if that changed while the GPU was away.
 - Follow a moth picks one that's in the window, and a surging one if any there is surging.
 
-This holds in windows of at least 320x568 or 568x320, with the browser's text from 16 to 20 px:
+These two hold in windows of at least 320x568 or 568x320, with the browser's text from 16 to 20 px:
 
 - The words and controls are inside the window, clear of each other and of the place where the grate starts, with a mouse or a touch screen. Text grows less than the browser asks where there's no room: to 18 px at 360x640, and not at all at 320x568.
+- A button or a key hangs a basket clear of the words and controls, and of the other basket. It also leaves room for a moth's card and for the figures of all three scents, so only the panel that the Rhythms button opens can cover it. It takes its usual place on the upwind side if that's clear, or else the nearest that is. A basket that the viewer places goes where they put it, and a later change of window doesn't steer one clear of the words.
 
 ## The rules
 
@@ -196,6 +197,6 @@ It's all in site/src. The world moves on the CPU, 30 ticks a second, and the GPU
 | wind, plume, air, source, arrangement, rhythm, world | The street's air, and what there is to smell in it |
 | hand, spotlight, census, chart, portrait | What the viewer does, and what they're told |
 | draw/ | The shaders, starting from picture.stet. There are no images |
-| app, stage, show, toolbar, readouts, rhythm_panel, help | The page |
+| app, stage, show, toolbar, readouts, rhythm_panel, overlay, help | The page |
 
 The page uses Stet's look, icons, tooltips, dialog, popover, shortcuts and gestures. Its few figures are labeled values, so there's no data table, and Stet has no part for charts. The rhythms are plain buttons, since a select would hide the choices, and it or tabs would take the arrow keys from the grate.

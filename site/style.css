@@ -23,7 +23,7 @@ canvas { position: fixed; inset: 0; width: 100%; height: 100%; touch-action: non
 .scent-jasmine { --scent: #7fe3d0; }
 
 /* The pointer goes through the words to the street. */
-main > header, aside, .figures, .notice {
+main > header, .figures, .card-room, .notice {
   position: fixed;
   pointer-events: none;
   user-select: none;
@@ -35,7 +35,7 @@ h1 { margin: 0; font-size: 1.9rem; font-style: italic; font-weight: 400; color: 
 header p { margin: 0.3rem 0 0; font-size: 0.85rem; color: var(--faint-ink); }
 .notice { inset: 45% 0 auto; text-align: center; }
 
-aside { width: 12rem; }
+aside, .card-room { width: 12rem; }
 aside, .rhythms { padding: 0.6rem 0.8rem; border-radius: 0.7rem; font-size: 0.78rem; background: var(--glass); }
 aside dl { display: block; margin: 0; }
 aside dl + dl { margin-top: 0.4rem; }
@@ -43,9 +43,11 @@ aside div { display: flex; justify-content: space-between; gap: 0.5rem; white-sp
 aside dt, aside dd { margin: 0; font: inherit; color: var(--scent, var(--faint-ink)); }
 aside dd { font-variant-numeric: tabular-nums; }
 
-.figures { inset: 1rem 1rem 1rem auto; display: flex; flex-direction: column-reverse; align-items: end; gap: 0.5rem; }
-.tally { position: static; }
-.moth { left: var(--edge); top: 8.5rem; }
+/* These two are always as large as all that they may come to hold. No basket is hung behind them. */
+.figures { inset: auto 1rem 1rem auto; width: 15.5rem; min-height: 25.5rem; }
+.card-room { left: var(--edge); top: 8.5rem; min-height: 10rem; }
+
+.figures { display: flex; flex-direction: column-reverse; align-items: end; gap: 0.5rem; }
 .moth h2 { margin: 0; font-size: 1rem; font-style: italic; font-weight: 400; }
 .moth button { min-height: 2rem; margin: -0.25rem -0.45rem -0.1rem 0; padding: 0 0.6rem; border: 1px solid rgb(201 164 255 / 0.4); border-radius: 2rem; font-size: 0.72rem; color: var(--ink); pointer-events: auto; }
 .moth p { margin: 0; }
@@ -106,12 +108,13 @@ dialog h2 { font-style: italic; font-weight: 400; outline: none; }
 
 /* The figures move up out of the toolbar's way. */
 @container (max-width: 62.5rem) or (max-height: 30rem) {
-  .figures { flex-direction: column; }
+  .figures { top: 1rem; bottom: auto; flex-direction: column; }
   .toolbar { max-width: calc(100% - 0.5rem); }
 }
 
 /* The charts and choices fold away behind their button. */
 @container (max-width: 40rem) or (max-height: 30rem) or ((max-width: 62.5rem) and (max-height: 35rem)) {
+  .figures { width: 12rem; min-height: 11.75rem; }
   .figures > .rhythms { display: none; }
   .unfold { display: inline-flex; }
   .unfolded { display: block; }
@@ -124,11 +127,11 @@ dialog h2 { font-style: italic; font-weight: 400; outline: none; }
   header p, aside { font-size: 0.72rem; }
   .figures { top: 0.5rem; right: 0.5rem; }
   .tally { width: 11.5rem; padding: 0.5rem; }
-  .moth { top: 7.5rem; }
+  .card-room { top: 7.5rem; }
 }
 
 @container (max-width: 25rem) {
-  .moth { top: 10rem; }
+  .card-room { top: 10rem; }
   .unfolded .rhythms { width: calc(100vw - 1rem - 2px); }
 }
 
@@ -156,5 +159,6 @@ dialog h2 { font-style: italic; font-weight: 400; outline: none; }
 
 /* In the shortest, a moth's card moves up to clear the grate. */
 @container (max-height: 22.5rem) {
-  .moth { top: 6.5rem; padding-block: 0.4rem; }
+  .card-room { top: 6.5rem; }
+  .moth { padding-block: 0.4rem; }
 }

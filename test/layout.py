@@ -64,6 +64,13 @@ class Browser:
             .map(element => element.getBoundingClientRect())
             .map(box => [box.left, box.top, box.right, box.bottom])""")
 
+    def boxes_when_empty(self, selector):
+        children = f'for (const child of document.querySelectorAll("{selector} > *"))'
+        self.run(f'{children} child.style.display = "none"')
+        boxes = self.boxes(selector)
+        self.run(f'{children} child.style.display = ""')
+        return boxes
+
     def wait_for(self, selector):
         while not self.boxes(selector):
             time.sleep(0.1)
@@ -112,6 +119,13 @@ def faults_in(browser, width, height, text_size):
         if not all(is_inside(piece, box) for piece in pieces):
             yield f"something spills out of {part}"
         taken[part] = box
+
+    # A basket is hung clear of these rooms while they're emptier, so they mustn't have had to grow.
+    for room in [".figures", ".card-room"]:
+        if browser.boxes(room) != browser.boxes_when_empty(room):
+            yield f"{room} has grown"
+        if not all(is_inside(box, *browser.boxes(room)) for box in browser.boxes(f"{room} > *")):
+            yield f"something spills out of {room}"
 
     # The text never shrinks, and in a window with plenty of room it's all that was asked for.
     size = browser.run("parseFloat(getComputedStyle(document.documentElement).fontSize)")

@@ -14,13 +14,18 @@ view Page() {
     <readouts.Title/>
     if stage.lacks_gpu {
       <p class="notice">"This page needs WebGPU."</p>
-    } else if stage.latest_census is some(census) {
+    } else {
+      // These two are there even when they're empty, so that a basket can be hung clear of them.
       <div class="figures">
-        <readouts.Tally census={census}/>
-        <RhythmPanel census={census}/>
+        if stage.latest_census is some(census) {
+          <readouts.Tally census={census}/>
+          <RhythmPanel census={census}/>
+        }
       </div>
-      if stage.latest_portrait is some(moth) { <readouts.MothCard moth={moth}/> }
-      <Toolbar census={census}/>
+      <div class="card-room">
+        if stage.latest_portrait is some(moth) { <readouts.MothCard moth={moth}/> }
+      </div>
+      if stage.latest_census is some(census) { <Toolbar census={census}/> }
     }
     <help.Help/>
   </main>

@@ -1,7 +1,9 @@
+import page { Rect }
 import shading { Vec2, vec2 }
 import test_tabs {
   BoundingBox, BrowserTab, TestColor, becomes_true, css, open_blank_tab, open_tab, wait,
 }
+import ./overlay
 import ./show { head_start_ticks }
 import ./spotlight { Spotlight }
 import ./street
@@ -442,9 +444,9 @@ test "the keys move the grate across the road, and the newest basket through the
   skip(tab, 1s)
   expect has_grate_at(tab, vec2(-52.8, -11))
 
-  // They were hung at (-64, -56) and (8, -33).
+  // They were hung at (-64, -32.8), just below the room for a moth's card, and at (8, -33).
   flowers = line_of(vec2(-3, 0), vec2(3, 0))
-  expect share_of(tab, flowers.map(at => vec2(-64, -56) + at), is_golden) > 0.3
+  expect share_of(tab, flowers.map(at => vec2(-64, -32.8) + at), is_golden) > 0.3
   expect share_of(tab, flowers.map(at => vec2(16, -57) + at), is_green) > 0.3
 }
 
@@ -1027,14 +1029,20 @@ test "on a narrow touch screen the toolbar fits, and a finger can drag the grate
 
 const words_and_controls = "header, .tally, .moth, .toolbar, .unfold, .figures > .rhythms"
 
+fn rect_of(tab: BrowserTab, selector: Str) -> Rect {
+  box = tab.bounding_box(css(selector))
+  Rect { x: box.x, y: box.y, width: box.width, height: box.height }
+}
+
 // Where the page's window would have the honeysuckle and the jasmine, if keys hung them in turn.
 fn hung_places(tab: BrowserTab, keys: [Str], lean: Int?) -> (Vec2, Vec2) {
-  window = tab.bounding_box(css("canvas"))
+  window = rect_of(tab, "canvas")
+  covered = overlay.parts.map(part => overlay.area_of(rect_of(tab, part), window))
   var twin = World.new(F32(window.width / window.height), 1, moths: 0)
   if lean is some(degrees) { twin.lean_breeze(F32(degrees).to_radians()) }
   for key in keys {
-    if key == "h" { twin.toggle_rival(:honeysuckle) }
-    if key == "j" { twin.toggle_rival(:jasmine) }
+    if key == "h" { twin.toggle_rival(:honeysuckle, covered: covered) }
+    if key == "j" { twin.toggle_rival(:jasmine, covered: covered) }
   }
 
   places = twin.rivals().sorted_by(rival => Int(rival.scent)).map(rival => rival.at)

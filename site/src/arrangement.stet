@@ -1,7 +1,8 @@
-// Finds the sources their places, when the window has no room for them where they were put.
+// Finds a place for a source that the viewer hasn't placed, or that the window has no room for.
 import shading { Camera2d, Vec2, vec2 }
 import ./scent { Scent }
 import ./source { Source, allowed_place }
+import ./street
 
 // A basket, with its chains and tendrils, reaches no further than this from its middle.
 const basket_reach = vec2(6, 8)
@@ -28,6 +29,24 @@ fn nearest_clear(scent: Scent, wanted: Vec2, taken: [Area], view: Camera2d) -> V
     .flat_map(one => corners.map(other => allowed_place(scent, vec2(one.x, other.y), view)))
     .filter(at => not taken.any(area => area.has(at)))
     .min_by(at => (at - wanted).length())
+}
+
+// The nearest place to `wanted` where a new basket is clear of the parts of the window that are
+// `covered`, and of the other basket. Only a window that's smaller than README.md allows has none.
+pub fn place_to_hang(
+  scent: Scent,
+  wanted: Vec2,
+  covered: [Area],
+  others: [Source],
+  view: Camera2d,
+) -> Vec2 {
+  behind = covered.map(part => Area {
+    low: street.place_at(view, part.low) - basket_reach,
+    high: street.place_at(view, part.high) + basket_reach,
+  })
+
+  beside = others.flat_map(other => [around_basket(other.goal), around_basket(other.home)])
+  nearest_clear(scent, wanted, behind + beside, view) else wanted
 }
 
 // Where each source is in a new window: at home, or as near to it as there's room for. None of them

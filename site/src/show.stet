@@ -4,6 +4,7 @@ import shading { Vec2 }
 import ./draw/picture { Picture }
 import ./hand { Hand }
 import ./moth
+import ./overlay
 import ./rhythm { Rhythm }
 import ./scent { Scent }
 import ./spotlight { Spotlight }
@@ -84,7 +85,7 @@ pub fn Show.obey(edit self, order: Order) {
     :next_grate_rhythm => @world.next_grate_rhythm()
     :next_basket_rhythm => @world.next_basket_rhythm()
     :gust => @world.gust()
-    :toggle_rival(scent) => @world.toggle_rival(scent)
+    :toggle_rival(scent) => @world.toggle_rival(scent, covered: overlay.covered())
     :lean(degrees) => @world.lean_breeze(F32(degrees).to_radians())
     :toggle_spotlight => @spotlight = if @spotlight is none { Spotlight.new(@world) } else { none }
     :hunt_again => if edit @spotlight is some(spotlight) { spotlight.hunt_again(edit @world) }
@@ -99,9 +100,22 @@ pub fn Show.repaint(edit self, canvas: HTMLCanvasElement) {
   @picture = Picture.new(canvas, @world)
 }
 
+// Takes on the canvas's shape. Call it before the frame's orders, which go by the window as it is.
+pub fn Show.fit(edit self, canvas: HTMLCanvasElement) {
+  // A new shape changes no moth, and moves neither the street's clock nor any rhythm.
+  claim identical(@world.moths, old @world.moths)
+  claim @world.ticks == old @world.ticks and identical(@ticks_due, old @ticks_due)
+  claim world.keeps_rhythms(old @world.sources, @world.sources, ticks: 0)
+
+  // A new GPU's picture fits the canvas from the start, though the world may not.
+  if @picture.fits(canvas) and @world.view == street.view_for(aspect_of(canvas)) { return }
+  @world.resize(aspect_of(canvas))
+  @picture.resize(canvas, @world.view)
+}
+
 // Moves on by this many seconds, and draws a frame.
 pub fn Show.play(edit self, canvas: HTMLCanvasElement, seconds: F64) {
-  // Only a tick changes a moth, even if the window has a new shape.
+  // Only a tick changes a moth.
   claim @world.ticks >= old @world.ticks
   claim if @world.ticks == old @world.ticks { identical(@world.moths, old @world.moths) }
   claim world.carries_on(old @world.moths, @world.moths)
@@ -115,12 +129,6 @@ pub fn Show.play(edit self, canvas: HTMLCanvasElement, seconds: F64) {
     @world.sources,
     ticks: @world.ticks - old @world.ticks,
   )
-
-  // A new GPU's picture fits the canvas from the start, though the world may not.
-  if not @picture.fits(canvas) or @world.view != street.view_for(aspect_of(canvas)) {
-    @world.resize(aspect_of(canvas))
-    @picture.resize(canvas, @world.view)
-  }
 
   (whole_ticks, left_over) = ticks_in(seconds, @ticks_due)
   for done in 0..whole_ticks {

@@ -65,6 +65,7 @@ task play {
   loop {
     now = await next_frame(canvas)
     if replace(edit last_gpu, @gpu_state) != @gpu_state { show.repaint(canvas) }
+    show.fit(canvas)
     given = replace(edit @orders, [])
     for next in given { show.obey(next) }
 

@@ -1,7 +1,7 @@
 // Everything that moves in the street. It's all on the CPU, and draw/picture.stet draws it.
 import shading { Camera2d, Vec2, vec2 }
 import ./air { Air }
-import ./arrangement
+import ./arrangement { Area }
 import ./dust { Dust }
 import ./mind { Senses }
 import ./moth { Moth }
@@ -150,8 +150,9 @@ pub fn World.add_source(edit self, scent: Scent, near: Vec2) {
   if not @has(scent) { @sources.push(Source.new(scent, near, @view)) }
 }
 
-// Takes a rival's basket down, or hangs it toward the upwind side of the window. The grate stays.
-pub fn World.toggle_rival(edit self, scent: Scent) {
+// Takes a rival's basket down, or hangs it toward the upwind side of the window, clear of the parts
+// that are `covered`, which are given as `uv`s. The grate stays.
+pub fn World.toggle_rival(edit self, scent: Scent, covered: [Area] = []) {
   claim identical(self, World { ..old self, sources: @sources })
 
   if scent == :violet { return }
@@ -159,7 +160,8 @@ pub fn World.toggle_rival(edit self, scent: Scent) {
     @sources.retain(source => source.scent != scent)
   } else {
     spot = if scent == :honeysuckle { vec2(-0.4, -0.56) } else { vec2(0.05, -0.33) }
-    @add_source(scent, spot * @view.size * vec2(if @wind.lean < 0 { -1 } else { 1 }, 1))
+    wanted = spot * @view.size * vec2(if @wind.lean < 0 { -1 } else { 1 }, 1)
+    @add_source(scent, arrangement.place_to_hang(scent, wanted, covered, @rivals(), @view))
   }
 }
 

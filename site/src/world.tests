@@ -726,3 +726,25 @@ test "a paused source that's gliding stays as it is in a window that has room fo
   world.resize(2)
   expect world.sources == before and before[0].at != before[0].goal
 }
+
+test "a basket is hung in its usual place if that's clear, and else in the nearest that is" {
+  (covered, expected) = each(
+    (Area { low: vec2(0.2, 0), high: vec2(1, 0.3) }, vec2(-80, -56)),
+    (Area { low: vec2(0, 0), high: vec2(0.25, 0.5) }, vec2(-80, -42)),
+    (Area { low: vec2(0, 0), high: vec2(0.25, 0.75) }, vec2(-44, -56)),
+    (Area { low: vec2(0, 0), high: vec2(1, 1) }, vec2(-80, -56)),
+  )
+  var world = World.new(2, 1, moths: 0)
+  world.toggle_rival(:honeysuckle, covered: [covered])
+  expect (world.rivals()[0].at - expected).length() < 0.001
+}
+
+test "wherever the viewer has put one basket, a key doesn't hang the other on top of it" (
+  x: i8,
+  y: i8,
+) {
+  var world = World.new(1, 1, moths: 0)
+  world.add_source(:honeysuckle, vec2(5, -33) + vec2(F32(x), F32(y)) / 8)
+  world.toggle_rival(:jasmine)
+  expect spacing(world.sources[1].at, world.sources[2].at) >= 1
+}
