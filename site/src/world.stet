@@ -63,8 +63,10 @@ pub fn World.new(aspect: F32, seed: u32, moths: Size = moth_count) -> World {
 pub fn World.resize(edit self, aspect: F32) {
   claim identical(@moths, old @moths) and keeps_rhythms(old @sources, @sources, ticks: 0)
 
-  // No window makes a source forget where the viewer put it.
-  claim every k, was in old @sources { identical(@sources[k].home, was.home) }
+  // A window changes only where a source is, so none forgets where the viewer put it.
+  claim every k, was in old @sources {
+    identical(@sources[k], Source { ..was, at: @sources[k].at, goal: @sources[k].goal })
+  }
 
   if @sources != @detour.latest {
     @detour = Detour { view: @view, first: @sources, latest: [] }
