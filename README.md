@@ -157,6 +157,14 @@ Proved:
 
 Only tested: where it's put down, that the spotlight moves on three seconds after it's full or dry, that no thread joins the two places, that the moths fly as before until Hunt again is used, and all that the button and the key do, including to a pause and the exposure. Twin worlds of 3,000 moths test the whole rule from end to end.
 
+### The sources, the followed moth and the controls stay in sight
+
+Proved:
+- A new window changes nothing of a source but where it is, so it still knows where the viewer put it.
+- Each moth that the spotlight picks is in the window if any moth is, and is surging if any there is. Where the window's edges are, and what counts as surging, are only tested.
+
+Only tested, on drawn runs of windows and moves: that a source stays in the window and goes back, that baskets stay apart, and that a paused street gets its sources back exactly. It's also only tested that the street has the window's shape after the GPU has been away, that the same moths are picked as before with the grate where it starts, and that a basket is hung in the clear. That last test has 16 px text. test/layout.py checks the words, the controls and the room that's kept for them in about 80 windows, at each text size from 16 to 20 px, with a mouse and a touch screen. It has only been run with Chromium's fonts on Linux, and wider ones may wrap differently.
+
 ### The rest
 
 Proved:
@@ -166,9 +174,9 @@ Proved:
 
 Nothing else is proved about the wind, the steam or the drawing. The breeze wavers by up to 11° about its setting, so it can lean further than 72°. Below about eight frames a second the whole street slows down, rhythms and all.
 
-Only tested: how a moth roams, drifts and falls, that every source stays in sight, that there are 30 ticks to a second, and that the steam still comes in breaths after years.
+Only tested: how a moth roams, drifts and falls, that there are 30 ticks to a second, and that the steam still comes in breaths after years.
 
-The page's tests open it on a GPU, and look in the picture for the street, the grate, the baskets, the steam, the moths, their tracks and the dust. They also check that a viewer who asks for reduced motion gets a still picture until they touch it, that the tracks last through a change of window, and that the words and controls keep clear of each other and of the place where the grate starts. On a touch screen, where the buttons are larger, that last check covers only the moth's card. That the swarm's figures can be read over steam has only been seen in pictures. The page has only been run on Chromium's software GPU, so its frame rate on a real one hasn't been measured.
+The page's tests open it on a GPU, and look in the picture for the street, the grate, the baskets, the steam, the moths, their tracks and the dust. They also check that a viewer who asks for reduced motion gets a still picture until they touch it, and that the tracks last through a change of window. That the swarm's figures can be read over steam has only been seen in pictures. The page has only been run on Chromium's software GPU, so its frame rate on a real one hasn't been measured.
 
 ## What the brief left open
 

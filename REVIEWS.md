@@ -1,5 +1,7 @@
 # Reviews
 
+The six bugs below have been fixed, and the owner has settled the questions. README.md has the answers, and the smallest window that the layout is for.
+
 ## 2027-01-09, at 544d804
 
 I read the rules, the page and its tests, and ran the page in Chromium on the software GPU. I tried turning the window while paused and while the GPU was away, 27 window sizes with a touch screen, keys with the focus on the slider, the Rhythms panel and a disabled Hunt again, and a low frame rate. On the world alone I tried each rhythm, overlapping baskets, the grate at each end of the road with the breeze at its limits, and about 1,700 hunts.
