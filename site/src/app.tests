@@ -3,6 +3,7 @@ import shading { Vec2, vec2 }
 import test_tabs {
   BoundingBox, BrowserTab, TestColor, becomes_true, css, open_blank_tab, open_tab, wait,
 }
+import ./helpers { play }
 import ./overlay
 import ./show { head_start_ticks }
 import ./spotlight { Spotlight }
@@ -392,11 +393,7 @@ test "a moth that's followed has a white thread, and a card that tells of it" {
   var spotlight = Spotlight.new(twin)
   tab.click("Follow a moth")
   skip(tab, 1875ms)
-  for _ in 0..60 {
-    twin.tick()
-    spotlight.tick(twin)
-  }
-
+  play(edit twin, edit spotlight, 60)
   track = spotlight.track.map(mark => mark.at)
   expect share_of(tab, some_of(track), color => color.r > 150 and color.g > 150) > 0.9
 
@@ -743,13 +740,6 @@ test "on a phone the swarm's figures lie well inside their backing" {
 }
 
 fn is_white(color: TestColor) -> Bool { color.r > 150 and color.g > 150 }
-
-fn play(edit twin: World, edit spotlight: Spotlight, ticks: Int) {
-  for _ in 0..ticks {
-    twin.tick()
-    spotlight.tick(twin)
-  }
-}
 
 test "a held A ends a pause, and puts the moth down once, with a new thread" {
   set_time_limit(4m)

@@ -1,3 +1,4 @@
+import ./helpers { run_for }
 import ./search { Gap }
 
 test "the ledger balances at every tick, and what's drunk and burned only grows" {
@@ -13,10 +14,6 @@ test "the ledger balances at every tick, and what's drunk and burned only grows"
   }
 
   expect start.burned == 0 and last.drunk > start.drunk
-}
-
-fn run_for(edit world: World, seconds: Int) {
-  for _ in 0..seconds * 30 { world.tick() }
 }
 
 test "each chart has the gaps that its own followers expect of its own scent" {

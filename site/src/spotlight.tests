@@ -1,6 +1,8 @@
+import ./helpers { play, run_for, shape_of }
+
 test "the spotlight keeps to a hunting moth, and moves on when the hunt is over" {
   var world = World.new(1.6, 1, moths: 200), chosen = Set<Int>()
-  for _ in 0..30 { world.tick() }
+  run_for(edit world, 1)
   var spotlight = Spotlight.new(world)
   expect world.moths[spotlight.number].mind.search.is_surging()
   for _ in 0..90 * ticks_per_second {
@@ -13,13 +15,6 @@ test "the spotlight keeps to a hunting moth, and moves on when the hunt is over"
   }
 
   expect chosen.size >= 3
-}
-
-fn play(edit world: World, edit spotlight: Spotlight, ticks: Int) {
-  for _ in 0..ticks {
-    world.tick()
-    spotlight.tick(world)
-  }
 }
 
 test "Hunt again starts the track afresh, even if the moth has hardly moved" {
@@ -49,12 +44,11 @@ test "the spotlight stays on a moth that smells nothing, until three seconds aft
   }
 
   // A narrow window pulls the grate aside for a moment, so the moth is put down far from its steam.
-  (number, grate) = (found else panic("no such moth"), copy world.sources[0].at)
+  number = found else panic("no such moth")
   var spotlight = Spotlight { number, idle_ticks: patience }
   world.resize(1)
   spotlight.hunt_again(edit world)
   world.resize(5)
-  world.move_source(:violet, grate)
   for _ in 0..600 {
     play(edit world, edit spotlight, 1)
     expect spotlight.number == number and world.moths[number].mind.search.trail is none
@@ -72,7 +66,7 @@ test "the spotlight stays on a moth that smells nothing, until three seconds aft
 
 test "the spotlight stays on a moth that finds the grate, until three seconds after it's full" {
   var world = World.new(1.6, 1, moths: 200)
-  for _ in 0..150 { world.tick() }
+  run_for(edit world, 5)
   var spotlight = Spotlight.new(world)
   number = spotlight.number
 
@@ -121,17 +115,17 @@ test "with the grate at the downwind edge, each moth that's picked is in the win
   set_time_limit(4m)
   var world = World.new(each(F32(960) / 540, F32(380) / 740), 1)
   for _ in 0..20 { world.nudge_grate(shading.vec2(8, 0)) }
-  for _ in 0..20 * ticks_per_second { world.tick() }
+  run_for(edit world, 20)
   expect picks_in_a_minute(edit world).size >= 3
 }
 
-// These numbers were taken before the spotlight looked anywhere but in the middle of the window.
-test "with the grate where it starts, the same moths are picked as always" {
+// The numbers were recorded from a run, so any change to how a moth is picked shows here.
+test "with the grate where it starts, a minute's picks are the recorded ones" {
   set_time_limit(4m)
-  (aspect, before) = each((F32(960) / 540, "120 732 2908"), (F32(380) / 740, "629 919 2766"))
+  (aspect, recorded) = each((F32(960) / 540, "120 732 2908"), (F32(380) / 740, "629 919 2766"))
   var world = World.new(aspect, 1)
-  for _ in 0..20 * ticks_per_second { world.tick() }
-  expect picks_in_a_minute(edit world).map(number => "{number}").join(" ") == before
+  run_for(edit world, 20)
+  expect picks_in_a_minute(edit world).map(number => "{number}").join(" ") == recorded
 }
 
 // There are so few moths that often none is surging, or none that's near the middle.
@@ -146,7 +140,7 @@ test "wherever the grate, the breeze and the window's edges are, the pick is one
   world.move_source(:violet, shading.vec2(F32(grate), -15))
   world.lean_breeze(F32(lean) / 100)
   for tick in 0..120 {
-    if tick == 60 { world.resize(F32(shape) / 64) }
+    if tick == 60 { world.resize(shape_of(shape)) }
     world.tick()
     picked = world.moths[Spotlight.new(world).number]
     in_sight = world.moths.filter(moth => can_be_seen(moth, world))

@@ -1,8 +1,5 @@
+import ./helpers { Meddling, meddle, run_for, shape_of }
 import ./mind { Activity }
-
-fn run_for(edit world: World, seconds: Int) {
-  for _ in 0..seconds * ticks_per_second { world.tick() }
-}
 
 // Runs two worlds side by side. Each moth has to be exactly the same in both, until it follows this
 // scent in either. Returns how many never did.
@@ -223,25 +220,6 @@ test "nine meals in ten go on until the moth is full" {
   }
 
   expect meals.size > 100 and meals.count(is_full => is_full) * 10 >= meals.size * 9
-}
-
-type Meddling =
-  | stir(i8, i8, i8, i8)
-  | move(Scent, i8, i8)
-  | toggle(Scent)
-  | choose(Scent, Rhythm)
-  | gust
-  | resize(u8)
-
-fn meddle(edit world: World, meddling: Meddling) {
-  match meddling {
-    :stir(x, y, across, down) => world.stir(vec2(F32(x), F32(y)), vec2(F32(across), F32(down)))
-    :move(scent, x, y) => world.move_source(scent, vec2(F32(x), F32(y)))
-    :toggle(scent) => world.toggle_rival(scent)
-    :choose(scent, chosen) => world.choose_rhythm(scent, chosen)
-    :gust => world.gust()
-    :resize(shape) => world.resize(F32(shape) / 32)
-  }
 }
 
 test "whatever the viewer does, the moths stay in the air and keep their rules" (
@@ -634,9 +612,6 @@ test "a minute after one moth is sent to hunt again, the other 2,999 are just as
   for k in 0..3000 { expect (one.moths[k] == other.moths[k]) == (k != number) }
 }
 
-// Any window from the tallest to the widest, with about as many upright ones as not.
-fn shape_of(drawn: u8) -> F32 { 0.25 + (F32(drawn) / 117).powi(2) }
-
 // The baskets are hung anywhere in the window, even on top of each other.
 fn street_with_baskets(shape: u8, honeysuckle: (u8, u8), jasmine: (u8, u8)) -> World {
   var world = World.new(shape_of(shape), 1, moths: 0)
@@ -656,7 +631,7 @@ test "whatever came before a pause, each window shows the same sources every tim
   var world = street_with_baskets(start.0, start.1, start.2), aspect = shape_of(start.0)
   for (meddling, is_paused) in steps {
     meddle(edit world, meddling)
-    if meddling is :resize(shape) { aspect = F32(shape) / 32 }
+    if meddling is :resize(shape) { aspect = shape_of(shape) }
     if not is_paused { world.tick() }
   }
 
