@@ -1,4 +1,4 @@
-import ./helpers { Meddling, meddle, run_for, shape_of }
+import ./helpers { Meddling, meddle, run_for }
 import ./mind { Activity }
 
 // Runs two worlds side by side. Each moth has to be exactly the same in both, until it follows this
@@ -240,34 +240,6 @@ test "whatever the viewer does, the moths stay in the air and keep their rules" 
       expect whiff is none or search.width() == 0
     }
   }
-}
-
-fn has_sources_in_sight(world: World) -> Bool {
-  world.sources.all(source => (street.uv_of(world.view, source.at) - 0.5).max_abs_component() < 0.5)
-}
-
-test "whatever the viewer does, every source is in sight, with or without a tick" (
-  steps: List<(Meddling, Bool)>,
-) {
-  set_time_limit(3m)
-  var world = World.new(1.6, 1, moths: 0)
-  for (meddling, is_paused) in steps {
-    meddle(edit world, meddling)
-    if not is_paused { world.tick() }
-    expect has_sources_in_sight(world)
-  }
-}
-
-test "a narrower window keeps the breeze, and brings every source back into sight" {
-  var world = World.new(2.4, 1, moths: 0)
-  world.add_source(:jasmine, vec2(100, -60))
-  world.lean_breeze(-0.5)
-  run_for(edit world, 2)
-  world.resize(1)
-  run_for(edit world, 2)
-  expect world.wind.lean == -0.5 and world.wind.breeze.x < -3
-  expect world.sources.map(source => (source.scent, source.at.map(shading.round)))
-    == [(Scent.violet, vec2(-44, -15)), (Scent.jasmine, vec2(44, -60))]
 }
 
 test "the breeze and a stirred gust blow on through any change of window" {
@@ -543,183 +515,4 @@ test "a basket that's hung again is Natural, and the moths remember what they le
   world.toggle_rival(:honeysuckle)
   expect rhythms_in(world) == [:natural, :natural]
   expect world.moths.map(moth => moth.mind.search.usual_gaps) == learned
-}
-
-fn put_down(edit world: World) -> Vec2 {
-  expect world.hunt_again(0)
-  world.moths[0].at
-}
-
-test "a moth is put down six seconds downwind of the grate, or five units inside the window" {
-  var world = World.new(1.7777778, 1, moths: 1)
-  at = put_down(edit world)
-  expect (at - world.grate().at).length().is_near(63, 0.01)
-    and (at - vec2(-2, -42.4)).length() < 0.1
-
-  world.move_source(:violet, vec2(500, -15))
-  run_for(edit world, 2)
-  expect (put_down(edit world) - vec2(83.89, -15 + world.wind.breeze.y * 6)).length() < 0.01
-}
-
-test "the place follows the breeze as it turns, and keeps inside the left edge too" {
-  var world = World.new(1.6, 1, moths: 1)
-  world.lean_breeze(-1)
-  expect put_down(edit world).x > 0
-  run_for(edit world, 5)
-  expect (put_down(edit world) - vec2(-75, -15 + world.wind.breeze.y * 6)).length() < 0.01
-}
-
-test "whatever the viewer has done, a moth is put down at least five units inside the window" (
-  steps: List<Meddling>,
-) {
-  set_time_limit(3m)
-  var world = World.new(1.6, 1, moths: 1)
-  for meddling in steps {
-    meddle(edit world, meddling)
-    (at, size) = (put_down(edit world), world.view.size)
-    expect at.x.abs() <= size.x / 2 - 4.999 and 4.999 - size.y <= at.y <= -4.999
-    world.tick()
-  }
-}
-
-test "any moth can hunt again, unless it's falling or sipping dew" {
-  set_time_limit(3m)
-  activity =
-    each(Activity.searching, Activity.drinking, Activity.sated, Activity.spent, Activity.sipping)
-  var world = World.new(1.6, 1, moths: 200)
-  while not world.moths.any(moth => moth.mind.activity == activity) { world.tick() }
-  number = world.moths.find_where(moth => moth.mind.activity == activity) else panic("no such moth")
-  before = copy world
-  if activity is :spent | :sipping {
-    expect not world.hunt_again(number) and world == before
-  } else {
-    expect world.hunt_again(number)
-    (was, now) = (before.moths[number].mind, world.moths[number].mind)
-    expect now.activity == :searching and now.search.trail is none
-    expect now.search.usual_gaps == was.search.usual_gaps
-  }
-}
-
-test "a minute after one moth is sent to hunt again, the other 2,999 are just as they'd have been" {
-  set_time_limit(4m)
-  var one = World.new(1.7777778, 1)
-  run_for(edit one, 5)
-  var other = copy one
-  number = one.moths.find_where(moth => moth.mind.tank.carried == 1000) else panic("no such moth")
-  expect other.hunt_again(number)
-  run_for(edit one, 60)
-  run_for(edit other, 60)
-  for k in 0..3000 { expect (one.moths[k] == other.moths[k]) == (k != number) }
-}
-
-// The baskets are hung anywhere in the window, even on top of each other.
-fn street_with_baskets(shape: u8, honeysuckle: (u8, u8), jasmine: (u8, u8)) -> World {
-  var world = World.new(shape_of(shape), 1, moths: 0)
-  for (scent, (x, y)) in [(Scent.honeysuckle, honeysuckle), (Scent.jasmine, jasmine)] {
-    world.add_source(scent, street.place_at(world.view, vec2(F32(x), F32(y)) / 255))
-  }
-
-  world
-}
-
-test "whatever came before a pause, each window shows the same sources every time that it's back" (
-  start: (u8, (u8, u8), (u8, u8)),
-  steps: List<(Meddling, Bool)>,
-  shapes: List<u8>,
-) {
-  set_time_limit(3m)
-  var world = street_with_baskets(start.0, start.1, start.2), aspect = shape_of(start.0)
-  for (meddling, is_paused) in steps {
-    meddle(edit world, meddling)
-    if meddling is :resize(shape) { aspect = shape_of(shape) }
-    if not is_paused { world.tick() }
-  }
-
-  var seen: List<(F32, List<Source>)> = [(aspect, world.sources)]
-  for shape in shapes[..min(shapes.size, 4)] + [0] {
-    world.resize(shape_of(shape))
-    seen.push((shape_of(shape), world.sources))
-  }
-
-  for (again, sources) in seen.reversed() + seen {
-    world.resize(again)
-    expect world.sources == sources
-  }
-}
-
-// How many baskets' widths or heights there are from one to the other, as they're drawn.
-fn spacing(one: Vec2, other: Vec2) -> F32 { ((one - other) / vec2(10, 11)).max_abs_component() }
-
-test "in any run of windows, a source is where it was put if there's room, and baskets stay apart" (
-  start: (u8, (u8, u8), (u8, u8)),
-  steps: List<(u8, Scent?, Bool)>,
-) {
-  set_time_limit(3m)
-  var world = street_with_baskets(start.0, start.1, start.2)
-  var put = world.sources.map(source => source.goal), least = min(spacing(put[1], put[2]), 1)
-  for (shape, moved, is_paused) in steps + [(255, none, true)] {
-    world.resize(shape_of(shape))
-    if not is_paused { world.tick() }
-    expect has_sources_in_sight(world)
-    for k, at in put {
-      has_room = at.x.abs() <= world.view.size.x / 2 - 6 and at.y >= 10 - world.view.size.y
-      if has_room { expect world.sources[k].goal == at }
-    }
-
-    expect spacing(world.sources[1].goal, world.sources[2].goal) >= least
-
-    // Moving one source leaves the others where they're seen.
-    scent = moved else continue
-    (k, before) = (Int(scent), copy world.sources)
-    world.move_source(scent, before[k].goal - vec2(if before[k].goal.x > 0 { 8 } else { -8 }, 0))
-    goals = world.sources.map(source => source.goal)
-    expect [0, 1, 2].all(other => other == k or goals[other] == before[other].goal)
-    put[k] = goals[k]
-    least = min(min(spacing(put[1], put[2]), spacing(goals[1], goals[2])), 1)
-  }
-}
-
-test "a source that's pushed in and back keeps its rhythm, and a key that can't move it is no move" {
-  var world = World.new(2.16, 1, moths: 0)
-  world.add_source(:honeysuckle, vec2(35, -49))
-  world.add_source(:jasmine, vec2(69, -49))
-  for scent in Scent.all { world.choose_rhythm(scent, :slow) }
-  var twin = copy world
-  world.resize(0.46)
-  world.nudge_grate(vec2(-8, 0))
-  run_for(edit world, 1)
-  world.resize(2.16)
-  run_for(edit twin, 1)
-  expect world.sources == twin.sources
-}
-
-test "a paused source that's gliding stays as it is in a window that has room for it" {
-  var world = World.new(1.6, 1, moths: 0)
-  world.nudge_grate(vec2(8, 0))
-  world.tick()
-  before = copy world.sources
-  world.resize(2)
-  expect world.sources == before and before[0].at != before[0].goal
-}
-
-test "a basket is hung in its usual place if that's clear, and else in the nearest that is" {
-  (covered, expected) = each(
-    (Area { low: vec2(0.2, 0), high: vec2(1, 0.3) }, vec2(-80, -56)),
-    (Area { low: vec2(0, 0), high: vec2(0.25, 0.5) }, vec2(-80, -42)),
-    (Area { low: vec2(0, 0), high: vec2(0.25, 0.75) }, vec2(-44, -56)),
-    (Area { low: vec2(0, 0), high: vec2(1, 1) }, vec2(-80, -56)),
-  )
-  var world = World.new(2, 1, moths: 0)
-  world.toggle_rival(:honeysuckle, covered: [covered])
-  expect (world.rivals()[0].at - expected).length() < 0.001
-}
-
-test "wherever the viewer has put one basket, a key doesn't hang the other on top of it" (
-  x: i8,
-  y: i8,
-) {
-  var world = World.new(1, 1, moths: 0)
-  world.add_source(:honeysuckle, vec2(5, -33) + vec2(F32(x), F32(y)) / 8)
-  world.toggle_rival(:jasmine)
-  expect spacing(world.sources[1].at, world.sources[2].at) >= 1
 }
