@@ -45,3 +45,8 @@ pub fn meddle(edit world: World, meddling: Meddling) {
     :resize(shape) => world.resize(shape_of(shape))
   }
 }
+
+pub fn mean(values: [F32]) -> F32 {
+  expect values.size > 200
+  values.sum() / F32(values.size)
+}

@@ -1,4 +1,4 @@
-import ./helpers { Meddling, meddle, run_for }
+import ./helpers { Meddling, mean, meddle, run_for }
 import ./mind { Activity }
 
 // Runs two worlds side by side. Each moth has to be exactly the same in both, until it follows this
@@ -61,7 +61,7 @@ test "many moths find the grate, and far fewer blunder onto it without its steam
   var fed = Set<Int>(), lucky = Set<Int>()
   for _ in 0..20 * ticks_per_second {
     world.tick()
-    steamless.plumes[0] = Plume.new(:violet)
+    clear_violet_steam(edit steamless)
     steamless.tick()
     for k in 0..300 {
       if world.moths[k].mind.activity == :drinking { fed.add(k) }
@@ -70,92 +70,6 @@ test "many moths find the grate, and far fewer blunder onto it without its steam
   }
 
   expect fed.size > 60 and fed.size > lucky.size * 3
-}
-
-// The mean width of the first sweeps that moths make between these distances from the grate.
-fn first_sweep_width(edit world: World, from: F32, to: F32) -> F64 {
-  var total = 0, count = 0
-  for _ in 0..20 * ticks_per_second {
-    world.tick()
-    for moth in world.moths {
-      if moth.mind.search.sweeps == 1 and from < (moth.at - world.sources[0].at).length() < to {
-        total += moth.mind.search.width()
-        count += 1
-      }
-    }
-  }
-
-  F64(total) / F64(count)
-}
-
-test "the zigzags narrow toward the grate" {
-  var near = World.new(1.6, 1, moths: 300), far = World.new(1.6, 1, moths: 300)
-  expect first_sweep_width(edit near, 0, 20) < first_sweep_width(edit far, 50, 200) * 0.85
-}
-
-// One leg of a zigzag. It ends this far `downwind` of the source, and this far `aside`.
-data Leg { width: F32, downwind: F32, aside: F32 }
-
-// The legs that moths fly on this source's trail. A leg ends where the track turns back across the
-// breeze, so this measures what the viewer sees, and not what the search meant.
-fn zigzag_legs(edit world: World, source: Source) -> List<Leg> {
-  var legs = List<Leg>(), crossed = List.filled(world.moths.size, F32(0))
-  for _ in 0..30 * ticks_per_second {
-    before = copy world.moths
-    world.tick()
-    along = world.wind.breeze.normalize_or_zero()
-    for k, moth in world.moths {
-      (step, offset) = (along.cross(moth.at - before[k].at), moth.at - source.at)
-      if moth.mind.activity != :searching or moth.mind.search.trail != source.scent {
-        crossed[k] = 0
-      } else if step * crossed[k] < 0 {
-        aside = along.cross(offset).abs()
-        legs.push(Leg { width: crossed[k].abs(), downwind: along.dot(offset), aside })
-        crossed[k] = step
-      } else {
-        crossed[k] += step
-      }
-    }
-  }
-
-  legs
-}
-
-fn mean(values: [F32]) -> F32 {
-  expect values.size > 200
-  values.sum() / F32(values.size)
-}
-
-test "the tracks themselves narrow toward the grate, leg by leg and as a band" {
-  set_time_limit(3m)
-  var world = World.new(1.6, each(u32(1), 2, 3), moths: 600)
-  legs = zigzag_legs(edit world, world.grate())
-  (near, far) = (legs.filter(leg => 0 < leg.downwind < 20), legs.filter(leg => leg.downwind > 50))
-  expect mean(near.map(leg => leg.width)) < mean(far.map(leg => leg.width)) * 0.9
-  expect mean(near.map(leg => leg.aside)) < mean(far.map(leg => leg.aside)) * 0.6
-}
-
-test "the band of tracks narrows toward a rival too" {
-  set_time_limit(3m)
-  var world = World.new(1.6, 1, moths: 600)
-  world.add_source(each(Scent.honeysuckle, Scent.jasmine), vec2(-65, -45))
-  run_for(edit world, 8)
-  legs = zigzag_legs(edit world, world.rivals()[0])
-  (near, far) = (legs.filter(leg => 0 < leg.downwind < 20), legs.filter(leg => leg.downwind > 50))
-  expect mean(near.map(leg => leg.aside)) < mean(far.map(leg => leg.aside)) * 0.6
-}
-
-test "the zigzags after a Slow jasmine are much wider than those after a Steady grate" {
-  set_time_limit(3m)
-  var world = World.new(1.7777778, 1, moths: 600)
-  world.choose_rhythm(:violet, :steady)
-  world.toggle_rival(:jasmine)
-  world.choose_rhythm(:jasmine, :slow)
-  run_for(edit world, 60)
-  var twin = copy world
-  violet = zigzag_legs(edit world, world.grate()).map(leg => leg.width)
-  jasmine = zigzag_legs(edit twin, twin.rivals()[0]).map(leg => leg.width)
-  expect mean(jasmine) > mean(violet) * 1.5
 }
 
 test "after the breeze is turned, old moths surge and sweep by the new one, and find the grate" {
@@ -279,14 +193,6 @@ test "five minutes on, the swarm is still hunting" {
   expect world.moths.all(moth => moth.mind.tank.drunk > 3000)
 }
 
-// The street as it would be after running this long. Adding up a source's age stops at 2^20.
-fn left_on_for(days: Int) -> World {
-  var world = World.new(1.6, 1, moths: 0)
-  world.ticks = days * ticks_per_day
-  world.sources[0].age = min(F32(world.ticks) * tick_seconds + 8, 1_048_576)
-  world
-}
-
 // How many times the middle thread of the steam thickens from a gap into a wisp.
 fn breaths_in(steam: Plume) -> Int {
   is_thick = steam.puffs.chunks(plume.thread_count).map(row => row[6].breath > 0.5)
@@ -348,122 +254,6 @@ test "with rivals, rhythms and a gust, every moth flies as it always has" {
   expect fingerprint(world.moths) == 2_547_354_177
 }
 
-// Whether the source gave off any steam in the latest tick.
-fn has_breathed(world: World, scent: Scent) -> Bool {
-  puffs = world.plumes[Int(scent)].puffs
-  puffs[puffs.size - plume.thread_count..].any(puff => puff.strength() > 0)
-}
-
-fn breathing_for(edit world: World, scent: Scent, ticks: Int) -> List<Bool> {
-  List.filled_by(ticks, _ => {
-    world.tick()
-    has_breathed(world, scent)
-  })
-}
-
-fn breath_and_rest(rest: Int) -> List<Bool> { List.filled(15, true) + List.filled(rest, false) }
-
-test "Pulsing begins with its steam, and choosing it again in the 20th tick changes nothing" {
-  var world = World.new(1.6, 1, moths: 0)
-  world.choose_rhythm(:violet, :pulsing)
-  var seen = breathing_for(edit world, :violet, 19)
-  world.choose_rhythm(:violet, :pulsing)
-  seen += breathing_for(edit world, :violet, 41)
-  expect seen == breath_and_rest(30) + breath_and_rest(0)
-}
-
-test "each source keeps its rhythm's time from the moment that it's chosen, even if it's new" {
-  scent = each(Scent.violet, Scent.honeysuckle, Scent.jasmine)
-  (chosen, rest) = each((Rhythm.steady, 0), (Rhythm.pulsing, 30), (Rhythm.slow, 60))
-  var world = World.new(1.6, 1, moths: 0)
-  world.toggle_rival(scent)
-  world.choose_rhythm(scent, chosen)
-  for _ in 0..3 {
-    expect breathing_for(edit world, scent, 15 + rest) == breath_and_rest(rest)
-  }
-}
-
-test "a rhythm keeps time through years, midnight, a move and a new window" {
-  var world = left_on_for(each(1, 14, 10_000))
-  world.choose_rhythm(:violet, :slow)
-  world.sources[0].rhythm_ticks = world.ticks
-  world.ticks -= 40
-  var seen = breathing_for(edit world, :violet, 20)
-  world.move_source(:violet, vec2(30, -8))
-  world.resize(0.6)
-  seen += breathing_for(edit world, :violet, 130)
-  expect seen == breath_and_rest(60) + breath_and_rest(60)
-}
-
-test "in ten minutes, neither the grate's rhythm nor a basket's slips by a tick" {
-  set_time_limit(4m)
-  (chosen, round) = each((Rhythm.slow, 75), (Rhythm.pulsing, 45))
-  var world = World.new(1, 1, moths: 0)
-  for scent in Scent.all {
-    world.toggle_rival(scent)
-    world.choose_rhythm(scent, chosen)
-  }
-
-  for tick in 0..18_000 {
-    world.tick()
-    for scent in Scent.all { expect has_breathed(world, scent) == (tick % round < 15) }
-  }
-
-  expect world.sources.map(source => source.is_resting()) == [true, true, true]
-  world.tick()
-  expect world.sources.all(source => source.beat() == 0 and has_breathed(world, source.scent))
-}
-
-test "a new rhythm begins with its steam in the middle of a rest, and old steam drifts on" {
-  var world = World.new(1.6, 1, moths: 0)
-  world.choose_rhythm(:violet, :slow)
-  run_for(edit world, 1)
-  var twin = copy world
-  world.choose_rhythm(:violet, :pulsing)
-  expect breathing_for(edit world, :violet, 45) == breath_and_rest(30)
-  _ = breathing_for(edit twin, :violet, 45)
-  (puffs, twins) = (world.plumes[0].puffs, twin.plumes[0].puffs)
-  expect puffs.filter(puff => puff.age > 1.49) == twins.filter(puff => puff.age > 1.49)
-}
-
-test "Steady steam has no breaks in it, however far it has gone" {
-  var world = World.new(1.6, 1, moths: 0)
-  world.choose_rhythm(:violet, :steady)
-  run_for(edit world, 15)
-  expect world.plumes[0].puffs.all(puff => puff.age > 5 or puff.strength() > 0.99)
-  expect world.plumes[0].puffs.all(puff => puff.age > 13 or puff.strength() > 0)
-}
-
-test "between breaths the air has no smell, but a moth that touches the grate lands and drinks" {
-  var world = World.new(1.6, 1, moths: 300), landed = Set<Int>(), drank = Set<Int>()
-  run_for(edit world, 8)
-  world.choose_rhythm(:violet, :pulsing)
-  for _ in 0..15 { world.tick() }
-
-  // With the old steam gone, all that's in the air is what the grate gives off as it rests.
-  world.plumes[0] = Plume.new(:violet)
-  for _ in 0..30 {
-    before = copy world.moths
-    world.tick()
-    for puff in world.plumes[0].puffs {
-      senses = world.air.senses_at(puff.at, 0.0001)
-      expect senses.whiff == senses.nectar
-    }
-
-    for k, moth in before {
-      now = world.moths[k].mind
-      if moth.mind.activity == :searching and (moth.at - world.grate().at).length() < 4.3 {
-        expect now.activity == :drinking
-      }
-
-      if moth.mind.activity == :searching and now.activity == :drinking { landed.add(k) }
-      if landed.has(k) and now.tank.drunk > moth.mind.tank.drunk { drank.add(k) }
-    }
-  }
-
-  expect drank.size > 0
-}
-
 test "a rhythm makes no difference to a moth that has smelled and tasted the same" {
   var one = World.new(1.6, 1, moths: 300)
   run_for(edit one, 5)
@@ -485,34 +275,26 @@ test "a rhythm makes no difference to a moth that has smelled and tasted the sam
   expect 30 < has_differed.count(differed => differed) < 270 and had_whiffs.size > 30
 }
 
-fn rhythms_in(world: World) -> List<Rhythm> { world.sources.map(source => source.rhythm) }
-
-test "the grate's rhythms go round in order, and only the newest basket's follow its key" {
-  var world = World.new(1.6, 1, moths: 0)
-  world.next_basket_rhythm()
-  expect rhythms_in(world) == [:natural]
-
-  world.toggle_rival(:jasmine)
-  world.toggle_rival(:honeysuckle)
-  for expected in [Rhythm.steady, Rhythm.pulsing, Rhythm.slow, Rhythm.natural] {
-    world.next_grate_rhythm()
-    expect rhythms_in(world) == [expected, :natural, :natural]
-  }
-
-  world.next_basket_rhythm()
-  expect rhythms_in(world) == [:natural, :natural, :steady]
+// These four reach into a World, for this file's tests and for rhythm.tests.
+pub fn senses_at(world: World, at: Vec2, threshold: F32) -> Senses {
+  world.air.senses_at(at, threshold)
 }
 
-test "a basket that's hung again is Natural, and the moths remember what they learned of it" {
-  var world = World.new(1.6, 1, moths: 200)
-  world.toggle_rival(:honeysuckle)
-  world.next_basket_rhythm()
-  run_for(edit world, 10)
-  learned = world.moths.map(moth => moth.mind.search.usual_gaps)
-  expect learned.count(gaps => gaps[1] != gaps[2]) > 10
+pub fn clear_violet_steam(edit world: World) { world.plumes[0] = Plume.new(:violet) }
 
-  world.toggle_rival(:honeysuckle)
-  world.toggle_rival(:honeysuckle)
-  expect rhythms_in(world) == [:natural, :natural]
-  expect world.moths.map(moth => moth.mind.search.usual_gaps) == learned
+// The street as it would be after running this long. Adding up a source's age stops at 2^20.
+fn left_on_for(days: Int) -> World {
+  var world = World.new(1.6, 1, moths: 0)
+  world.ticks = days * ticks_per_day
+  world.sources[0].age = min(F32(world.ticks) * tick_seconds + 8, 1_048_576)
+  world
+}
+
+// The grate has had this rhythm for all of those days, and the clock starts again in 40 ticks.
+pub fn just_before_midnight(days: Int, chosen: Rhythm) -> World {
+  var world = left_on_for(days)
+  world.choose_rhythm(:violet, chosen)
+  world.sources[0].rhythm_ticks = world.ticks
+  world.ticks -= 40
+  world
 }
