@@ -1,5 +1,30 @@
+// The swarm in its street. Rhythms, zigzags, placing and Hunt again have files of their own.
 import ./helpers { Meddling, mean, meddle, run_for }
 import ./mind { Activity }
+
+// These four reach into a World, for this file's tests and for rhythm.tests.
+pub fn senses_at(world: World, at: Vec2, threshold: F32) -> Senses {
+  world.air.senses_at(at, threshold)
+}
+
+pub fn clear_violet_steam(edit world: World) { world.plumes[0] = Plume.new(:violet) }
+
+// The street as it would be after running this long. Adding up a source's age stops at 2^20.
+fn left_on_for(days: Int) -> World {
+  var world = World.new(1.6, 1, moths: 0)
+  world.ticks = days * ticks_per_day
+  world.sources[0].age = min(F32(world.ticks) * tick_seconds + 8, 1_048_576)
+  world
+}
+
+// The grate has had this rhythm for all of those days, and the clock starts again in 40 ticks.
+pub fn just_before_midnight(days: Int, chosen: Rhythm) -> World {
+  var world = left_on_for(days)
+  world.choose_rhythm(:violet, chosen)
+  world.sources[0].rhythm_ticks = world.ticks
+  world.ticks -= 40
+  world
+}
 
 // Runs two worlds side by side. Each moth has to be exactly the same in both, until it follows this
 // scent in either. Returns how many never did.
@@ -21,6 +46,33 @@ fn count_untouched(edit one: World, edit other: World, scent: Scent) -> Int {
   has_smelled.count(smelled => not smelled)
 }
 
+fn smells_nothing(moth: Moth, world: World) -> Bool {
+  world.air.senses_at(moth.at, moth.threshold).whiff is none
+}
+
+// How many times the middle thread of the steam thickens from a gap into a wisp.
+fn breaths_in(steam: Plume) -> Int {
+  is_thick = steam.puffs.chunks(plume.thread_count).map(row => row[6].breath > 0.5)
+  List
+    .filled_by(is_thick.size - 1, k => is_thick[k + 1] and not is_thick[k])
+    .count(begins => begins)
+}
+
+// Where each moth is, to a thousandth of a unit, and its fuel, boiled down to one number.
+fn fingerprint(moths: [Moth]) -> u32 {
+  var hash: u32 = 0
+  for moth in moths {
+    (x, y) = ((moth.at.x * 1000).to_int_clamped(), (moth.at.y * 1000).to_int_clamped())
+    for part in [x, y, moth.mind.tank.drunk, moth.mind.tank.burned] {
+      hash = hash *% 31 +% u32.wrap(part)
+    }
+  }
+
+  hash
+}
+
+// ---- A moth never steers by a source that it hasn't smelled ----
+
 test "where the grate is makes no difference to a moth until it has smelled it" {
   seed = each(u32(1), 2)
   var one = World.new(1.6, seed, moths: 300), other = World.new(1.6, seed, moths: 300)
@@ -28,8 +80,32 @@ test "where the grate is makes no difference to a moth until it has smelled it" 
   expect 50 < count_untouched(edit one, edit other, :violet) < 250
 }
 
-fn smells_nothing(moth: Moth, world: World) -> Bool {
-  world.air.senses_at(moth.at, moth.threshold).whiff is none
+test "a rival makes no difference to a moth until it has smelled it" {
+  rival = each(Scent.honeysuckle, Scent.jasmine)
+  var one = World.new(1.6, 1, moths: 300), other = World.new(1.6, 1, moths: 300)
+  other.toggle_rival(rival)
+  expect 50 < count_untouched(edit one, edit other, rival) < 280
+}
+
+test "a rhythm makes no difference to a moth that has smelled and tasted the same" {
+  var one = World.new(1.6, 1, moths: 300)
+  run_for(edit one, 5)
+  var other = copy one, has_differed = List.filled(300, false), had_whiffs = Set<Int>()
+  other.choose_rhythm(:violet, each(Rhythm.slow, Rhythm.pulsing, Rhythm.steady))
+  for _ in 0..10 * ticks_per_second {
+    before = copy one.moths
+    one.tick()
+    other.tick()
+    for k, moth in before {
+      senses = one.air.senses_at(moth.at, moth.threshold)
+      if senses != other.air.senses_at(moth.at, moth.threshold) { has_differed[k] = true }
+      if has_differed[k] { continue }
+      expect one.moths[k] == other.moths[k]
+      if senses.whiff is not none { had_whiffs.add(k) }
+    }
+  }
+
+  expect 30 < has_differed.count(differed => differed) < 270 and had_whiffs.size > 30
 }
 
 // The twins share their moths again before each tick, so this reaches those that have smelled
@@ -55,6 +131,28 @@ test "whatever a moth is doing, sources that it can't smell now make no differen
 
   expect Activity.all.all(activity => compared.has(activity))
 }
+
+test "whatever the viewer does, the moths stay in the air and keep their rules" (
+  steps: List<Meddling>,
+) {
+  set_time_limit(3m)
+  var world = World.new(1, 1, moths: 40)
+  for meddling in steps {
+    before = copy world.moths
+    meddle(edit world, meddling)
+    expect world.moths == before
+    world.tick()
+    bounds = street.air_around(world.view)
+    for k, moth in world.moths {
+      expect (street.uv_of(bounds, moth.at) - 0.5).max_abs_component() <= 0.5001
+      (whiff, search) = (world.air.senses_at(before[k].at, moth.threshold).whiff, moth.mind.search)
+      expect search.trail is none or [whiff, before[k].mind.search.trail].has(search.trail)
+      expect whiff is none or search.width() == 0
+    }
+  }
+}
+
+// ---- Moths find the sources, and feed ----
 
 test "many moths find the grate, and far fewer blunder onto it without its steam" {
   var world = World.new(1.6, 1, moths: 300), steamless = World.new(1.6, 1, moths: 300)
@@ -99,13 +197,6 @@ test "after the breeze is turned, old moths surge and sweep by the new one, and 
   expect mean(surges) > 8 and mean(sweeps) > 16 and fed.size > 60
 }
 
-test "a rival makes no difference to a moth until it has smelled it" {
-  rival = each(Scent.honeysuckle, Scent.jasmine)
-  var one = World.new(1.6, 1, moths: 300), other = World.new(1.6, 1, moths: 300)
-  other.toggle_rival(rival)
-  expect 50 < count_untouched(edit one, edit other, rival) < 280
-}
-
 test "a rival feeds moths while it hangs, and is forgotten once it's taken down" {
   var world = World.new(1.6, 1, moths: 500)
   world.toggle_rival(:honeysuckle)
@@ -136,23 +227,14 @@ test "nine meals in ten go on until the moth is full" {
   expect meals.size > 100 and meals.count(is_full => is_full) * 10 >= meals.size * 9
 }
 
-test "whatever the viewer does, the moths stay in the air and keep their rules" (
-  steps: List<Meddling>,
-) {
-  set_time_limit(3m)
-  var world = World.new(1, 1, moths: 40)
-  for meddling in steps {
-    before = copy world.moths
-    meddle(edit world, meddling)
-    expect world.moths == before
+// ---- The wind and the air suit any window ----
+
+test "the breeze rises from the start, however wide the window is" {
+  var world = World.new(each(F32(0), 3.56, 5, 9, 800), 1, moths: 0)
+  expect world.wind.lean.to_degrees().round() <= 72
+  for _ in 0..60 * ticks_per_second {
     world.tick()
-    bounds = street.air_around(world.view)
-    for k, moth in world.moths {
-      expect (street.uv_of(bounds, moth.at) - 0.5).max_abs_component() <= 0.5001
-      (whiff, search) = (world.air.senses_at(before[k].at, moth.threshold).whiff, moth.mind.search)
-      expect search.trail is none or [whiff, before[k].mind.search.trail].has(search.trail)
-      expect whiff is none or search.width() == 0
-    }
+    expect world.wind.breeze.y < -1
   }
 }
 
@@ -175,14 +257,7 @@ test "in a wider window, steam is smelled where there was no street before" {
   expect thick.size > 100 and thick.all(puff => world.air.senses_at(puff.at, 0.5).whiff == :violet)
 }
 
-test "the breeze rises from the start, however wide the window is" {
-  var world = World.new(each(F32(0), 3.56, 5, 9, 800), 1, moths: 0)
-  expect world.wind.lean.to_degrees().round() <= 72
-  for _ in 0..60 * ticks_per_second {
-    world.tick()
-    expect world.wind.breeze.y < -1
-  }
-}
+// ---- The street can be left running ----
 
 test "five minutes on, the swarm is still hunting" {
   set_time_limit(3m)
@@ -193,22 +268,8 @@ test "five minutes on, the swarm is still hunting" {
   expect world.moths.all(moth => moth.mind.tank.drunk > 3000)
 }
 
-// How many times the middle thread of the steam thickens from a gap into a wisp.
-fn breaths_in(steam: Plume) -> Int {
-  is_thick = steam.puffs.chunks(plume.thread_count).map(row => row[6].breath > 0.5)
-  List
-    .filled_by(is_thick.size - 1, k => is_thick[k + 1] and not is_thick[k])
-    .count(begins => begins)
-}
-
-test "after two weeks on a screen, the steam still comes in breaths" {
-  var world = left_on_for(14)
-  run_for(edit world, 15)
-  expect breaths_in(world.plumes[0]) >= 3
-}
-
 test "however long the street has run, its clock keeps pace and its steam breathes" {
-  var world = left_on_for(each(0, 1, 4, 7, 30, 365, 10_000))
+  var world = left_on_for(each(0, 1, 4, 7, 14, 30, 365, 10_000))
   for _ in 0..15 * ticks_per_second {
     before = world.time()
     world.tick()
@@ -218,30 +279,17 @@ test "however long the street has run, its clock keeps pace and its steam breath
   expect 3 <= breaths_in(world.plumes[0]) <= 12
 }
 
-// Where each moth is, to a thousandth of a unit, and its fuel, boiled down to one number.
-fn fingerprint(moths: [Moth]) -> u32 {
-  var hash: u32 = 0
-  for moth in moths {
-    (x, y) = ((moth.at.x * 1000).to_int_clamped(), (moth.at.y * 1000).to_int_clamped())
-    for part in [x, y, moth.mind.tank.drunk, moth.mind.tank.burned] {
-      hash = hash *% 31 +% u32.wrap(part)
-    }
-  }
+// ---- Recorded flights, which show any change at all to how a moth flies ----
 
-  hash
-}
-
-// These numbers were taken before there were rhythms, or a memory for each scent.
-test "with only the grate, left as it starts, every moth flies as it always has" {
+test "with the grate as it starts, every moth ends a minute with its recorded place and fuel" {
   set_time_limit(3m)
-  (aspect, before) = each((F32(1.6), u32(2_818_205_763)), (F32(0.5), u32(4_057_561_213)))
+  (aspect, recorded) = each((F32(1.6), u32(2_818_205_763)), (F32(0.5), u32(4_057_561_213)))
   var world = World.new(aspect, 1, moths: 300)
   run_for(edit world, 60)
-  expect fingerprint(world.moths) == before
+  expect fingerprint(world.moths) == recorded
 }
 
-// This number was taken before a moth could be sent to hunt again.
-test "with rivals, rhythms and a gust, every moth flies as it always has" {
+test "with rivals, rhythms and a gust, every moth ends a minute with its recorded place and fuel" {
   set_time_limit(3m)
   var world = World.new(1.6, 1, moths: 300)
   for (scent, chosen) in [(Scent.honeysuckle, Rhythm.pulsing), (Scent.jasmine, Rhythm.slow)] {
@@ -252,49 +300,4 @@ test "with rivals, rhythms and a gust, every moth flies as it always has" {
   world.gust()
   run_for(edit world, 60)
   expect fingerprint(world.moths) == 2_547_354_177
-}
-
-test "a rhythm makes no difference to a moth that has smelled and tasted the same" {
-  var one = World.new(1.6, 1, moths: 300)
-  run_for(edit one, 5)
-  var other = copy one, has_differed = List.filled(300, false), had_whiffs = Set<Int>()
-  other.choose_rhythm(:violet, each(Rhythm.slow, Rhythm.pulsing, Rhythm.steady))
-  for _ in 0..10 * ticks_per_second {
-    before = copy one.moths
-    one.tick()
-    other.tick()
-    for k, moth in before {
-      senses = one.air.senses_at(moth.at, moth.threshold)
-      if senses != other.air.senses_at(moth.at, moth.threshold) { has_differed[k] = true }
-      if has_differed[k] { continue }
-      expect one.moths[k] == other.moths[k]
-      if senses.whiff is not none { had_whiffs.add(k) }
-    }
-  }
-
-  expect 30 < has_differed.count(differed => differed) < 270 and had_whiffs.size > 30
-}
-
-// These four reach into a World, for this file's tests and for rhythm.tests.
-pub fn senses_at(world: World, at: Vec2, threshold: F32) -> Senses {
-  world.air.senses_at(at, threshold)
-}
-
-pub fn clear_violet_steam(edit world: World) { world.plumes[0] = Plume.new(:violet) }
-
-// The street as it would be after running this long. Adding up a source's age stops at 2^20.
-fn left_on_for(days: Int) -> World {
-  var world = World.new(1.6, 1, moths: 0)
-  world.ticks = days * ticks_per_day
-  world.sources[0].age = min(F32(world.ticks) * tick_seconds + 8, 1_048_576)
-  world
-}
-
-// The grate has had this rhythm for all of those days, and the clock starts again in 40 ticks.
-pub fn just_before_midnight(days: Int, chosen: Rhythm) -> World {
-  var world = left_on_for(days)
-  world.choose_rhythm(:violet, chosen)
-  world.sources[0].rhythm_ticks = world.ticks
-  world.ticks -= 40
-  world
 }
