@@ -1,67 +1,22 @@
 import page { Rect }
 import shading { Vec2, vec2 }
-import test_tabs {
-  BoundingBox, BrowserTab, TestColor, becomes_true, css, open_blank_tab, open_tab, wait,
-}
+import test_tabs { BoundingBox, BrowserTab, becomes_true, css, open_tab, wait }
 import ./helpers { play }
 import ./overlay
 import ./show { head_start_ticks }
 import ./spotlight { Spotlight }
 import ./street
 import ./world { World }
+import ./browser_tests/looking {
+  across, chosen_rhythms, color_at, doing, first_grate, has_baskets_at, has_grate_at, is_bright,
+  is_golden, is_green, is_inside, is_violet, is_white, line_of, pixel_of, place_of, share_of,
+  some_of, twin_so_far,
+}
+import ./browser_tests/steps {
+  choice, drag, hold, open_street, open_wide_street, point_at, skip, slide, tap, touch, turn,
+}
 
 with test_tabs
-
-// After its first frame the page has had two more, which were worth seven and a half ticks.
-fn open_street(
-  wants_less_motion: Bool = false,
-  width: Int = 800,
-  height: Int = 500,
-  has_touch_screen: Bool = false,
-) -> BrowserTab {
-  tab = open_blank_tab()
-  if has_touch_screen { tab.add_touch_screen() }
-  tab.set_reduced_motion(wants_less_motion)
-  tab.add_gpu()
-  tab.resize(width, height)
-  tab.set_frame_rate(8)
-  tab.visit("/")
-  wait(260ms)
-  tab
-}
-
-fn pixel_of(tab: BrowserTab, at: Vec2) -> (F64, F64) {
-  window = tab.bounding_box(css("canvas"))
-  uv = street.uv_of(street.view_for(F32(window.width / window.height)), at)
-  (F64(uv.x) * window.width, F64(uv.y) * window.height)
-}
-
-// The color at a place in the street, as street.stet measures it.
-fn color_at(tab: BrowserTab, at: Vec2) -> TestColor {
-  (x, y) = pixel_of(tab, at)
-  tab.color_at(css("canvas"), x, y)
-}
-
-// The share of these places whose color passes a test.
-fn share_of(tab: BrowserTab, places: [Vec2], passes: fn(TestColor) -> Bool) -> F64 {
-  expect places.size >= 10
-  F64(places.count(at => passes(color_at(tab, at)))) / F64(places.size)
-}
-
-// About twenty of the items, evenly spaced.
-fn some_of(places: [Vec2]) -> List<Vec2> {
-  List.filled_by(min(places.size, 20), k => places[k * places.size / min(places.size, 20)])
-}
-
-fn line_of(from: Vec2, to: Vec2) -> List<Vec2> {
-  List.filled_by(20, k => from.mix(to, F32(k) / 19))
-}
-
-fn is_violet(color: TestColor) -> Bool { color.b > 90 and color.b > color.r > color.g }
-
-fn is_golden(color: TestColor) -> Bool { color.r > 130 and color.r > color.b }
-
-fn is_bright(color: TestColor) -> Bool { color.r > 130 }
 
 test "the street has a moon, a lamp, a lit window, its reflection and a glowing grate" {
   set_time_limit(4m)
@@ -76,22 +31,6 @@ test "the street has a moon, a lamp, a lit window, its reflection and a glowing 
   puddle = color_at(tab, vec2(73.4, -15))
   expect puddle.r > 70 and puddle.r > puddle.b
   expect share_of(tab, line_of(vec2(-55.5, -14.3), vec2(-50, -14.3)), color => color.b > 200) > 0.3
-}
-
-// A world that has gone just as the page's has in `open_street`, so a test knows where to look.
-// With it are the places where its brightest moths surged, and where they made their first sweeps.
-fn twin_so_far() -> (World, List<Vec2>, List<Vec2>) {
-  var twin = World.new(1.6, 1), surges = List<Vec2>(), sweeps = List<Vec2>()
-  for _ in 0..head_start_ticks + 7 {
-    twin.tick()
-    for moth in twin.moths[..25].filter(moth => moth.at.x > -35) {
-      midway = moth.at - moth.velocity / 60
-      if moth.mind.search.is_surging() { surges.push(midway) }
-      if moth.mind.search.sweeps == 1 { sweeps.push(midway) }
-    }
-  }
-
-  (twin, surges, sweeps)
 }
 
 test "the steam, the moths and their tracks are drawn where they are" {
@@ -115,35 +54,6 @@ test "a browser without WebGPU is told so" {
   expect tab.is_visible("This page needs WebGPU.")
 }
 
-fn point_at(tab: BrowserTab, at: Vec2) {
-  (x, y) = pixel_of(tab, at)
-  tab.point_at(css("canvas"), x, y)
-}
-
-fn drag(tab: BrowserTab, from: Vec2, to: Vec2) {
-  point_at(tab, from)
-  tab.pointer_down()
-  for step in 1..=4 {
-    point_at(tab, from.mix(to, F32(step) / 4))
-    wait(125ms)
-  }
-
-  tab.pointer_up()
-}
-
-// Lets time pass with the drawing off, which is much quicker, and then draws a frame.
-fn skip(tab: BrowserTab, time: Duration) {
-  tab.set_gpu_drawing(false)
-  wait(time)
-  tab.set_gpu_drawing(true)
-  wait(125ms)
-}
-
-fn has_grate_at(tab: BrowserTab, at: Vec2) -> Bool {
-  slots = line_of(at + vec2(-2.7, 0.7), at + vec2(2.7, 0.7))
-  share_of(tab, slots, color => color.b > 220 and color.b > color.r) > 0.25
-}
-
 test "the grate can be dragged, and stays there when the GPU is lost and found" {
   set_time_limit(4m)
   tab = open_street()
@@ -155,16 +65,6 @@ test "the grate can be dragged, and stays there when the GPU is lost and found" 
   tab.lose_gpu(missing_for: 1s)
   wait(2500ms)
   expect has_grate_at(tab, vec2(30, -8)) and color_at(tab, vec2(67, -41.5)).r > 220
-}
-
-fn touch(tab: BrowserTab, at: Vec2, finger: Int) {
-  (x, y) = pixel_of(tab, at)
-  tab.finger_down(css("canvas"), x, y, finger: finger)
-}
-
-fn slide(tab: BrowserTab, to: Vec2, finger: Int) {
-  (x, y) = pixel_of(tab, to)
-  tab.finger_move(css("canvas"), x, y, finger: finger)
 }
 
 test "a second finger that brushes the screen doesn't drop the grate" {
@@ -219,24 +119,15 @@ test "a drag through the sky kicks up dust along its path" {
   expect share_of(tab, path, color => color.b > 75) > 0.2
 }
 
-fn tap(tab: BrowserTab, at: Vec2) {
-  point_at(tab, at)
-  tab.pointer_down()
-  tab.pointer_up()
-}
-
-fn is_green(color: TestColor) -> Bool { color.g > 70 and color.g > color.r + 20 }
-
 test "taps in the air hang baskets of flowers, whose scents blow downwind" {
   set_time_limit(4m)
   tab = open_street()
-  (flowers, downwind) = (line_of(vec2(-3, 0), vec2(3, 0)), line_of(vec2(9, -14), vec2(13, -2)))
+  downwind = line_of(vec2(9, -14), vec2(13, -2))
   (left, right) = (vec2(-65, -68), vec2(45, -32))
   tap(tab, left)
   tap(tab, right)
   skip(tab, 3s)
-  expect share_of(tab, flowers.map(at => left + at), is_golden) > 0.3
-  expect share_of(tab, flowers.map(at => right + at), is_green) > 0.3
+  expect has_baskets_at(tab, left, right)
   expect share_of(tab, downwind.map(at => left + at), color => color.r > color.b + 20) > 0.15
   expect share_of(tab, downwind.map(at => right + at), is_green) > 0.15
 }
@@ -395,7 +286,7 @@ test "a moth that's followed has a white thread, and a card that tells of it" {
   skip(tab, 1875ms)
   play(edit twin, edit spotlight, 60)
   track = spotlight.track.map(mark => mark.at)
-  expect share_of(tab, some_of(track), color => color.r > 150 and color.g > 150) > 0.9
+  expect share_of(tab, some_of(track), is_white) > 0.9
 
   mind = twin.moths[spotlight.number].mind
   gaps = mind.search.usual_gaps.map(gap => "{(F64(gap) / 30.0).to_fixed(2)} s")
@@ -442,9 +333,7 @@ test "the keys move the grate across the road, and the newest basket through the
   expect has_grate_at(tab, vec2(-52.8, -11))
 
   // They were hung at (-64, -32.8), just below the room for a moth's card, and at (8, -33).
-  flowers = line_of(vec2(-3, 0), vec2(3, 0))
-  expect share_of(tab, flowers.map(at => vec2(-64, -32.8) + at), is_golden) > 0.3
-  expect share_of(tab, flowers.map(at => vec2(16, -57) + at), is_green) > 0.3
+  expect has_baskets_at(tab, vec2(-64, -32.8), vec2(16, -57))
 }
 
 test "the help opens at its top, however short the window is" {
@@ -460,12 +349,6 @@ test "the help opens at its top, however short the window is" {
     wait(500ms)
     expect tab.count(css("dialog")) == 0
   }
-}
-
-fn hold(tab: BrowserTab, key: Str, repeats: Int) {
-  tab.key_down(key)
-  for _ in 0..repeats { tab.key_repeat(key) }
-  tab.key_up(key)
 }
 
 test "however long a key is held, it switches once, while an arrow goes on moving the grate" {
@@ -511,20 +394,6 @@ test "on a phone that's held sideways, a finger can drag the grate" {
   expect has_grate_at(tab, vec2(-20, -15))
 }
 
-fn overlaps(one: BoundingBox, other: BoundingBox) -> Bool {
-  one.x < other.x + other.width
-    and other.x < one.x + one.width
-    and one.y < other.y + other.height
-    and other.y < one.y + one.height
-}
-
-// Where the grate would be, if the page had been opened in a window of this size.
-fn first_grate(tab: BrowserTab, width: Int, height: Int) -> BoundingBox {
-  at = World.new(F32(width) / F32(height), 1, moths: 0).sources[0].at
-  ((left, top), (right, bottom)) = (pixel_of(tab, at - vec2(5, 2)), pixel_of(tab, at + vec2(5, 2)))
-  BoundingBox { x: left, y: top, width: right - left, height: bottom - top }
-}
-
 test "in any window, the words and controls keep clear of each other and of the grate" {
   set_time_limit(4m)
   tab = open_street()
@@ -548,9 +417,9 @@ test "in any window, the words and controls keep clear of each other and of the 
         if is_folded { ".unfold" } else { ".rhythms" },
       ] {
         box = tab.bounding_box(css(name))
-        expect 0.0 <= box.x <= F64(width) - box.width and 0.0 <= box.y <= F64(height) - box.height
+        expect is_inside(box, tab.bounding_box(css("canvas")))
         for (other, its_box) in boxes {
-          if overlaps(box, its_box) { clashes.push("{name} and {other} at {width}x{height}") }
+          if box.overlaps(its_box) { clashes.push("{name} and {other} at {width}x{height}") }
         }
 
         boxes.push((name, box))
@@ -570,7 +439,7 @@ test "the grate and a basket glow as they breathe out, and no steam shows betwee
   tab = open_street()
   for key in ["r", "r", "r", "j", "shift+r", "shift+r", "shift+r"] { tab.press(key) }
   (grate, basket) = (vec2(-52.8, -14.3), vec2(8, -33))
-  props = [grate, basket].map(at => line_of(at - vec2(3, 0), at + vec2(3, 0)))
+  props = [grate, basket].map(at => across(at))
 
   // The 83rd tick is in the middle of the second breath, and the 143rd is late in the rest after
   // it.
@@ -591,18 +460,6 @@ test "the grate and a basket glow as they breathe out, and no steam shows betwee
   expect share_of(tab, some_of(wisps), is_green) > 0.7
   expect share_of(tab, some_of(gap), is_green) < 0.15
 }
-
-// This window has room for the charts, and the same shape as `twin_so_far` has.
-fn open_wide_street() -> BrowserTab {
-  tab = open_street()
-  tab.set_gpu_drawing(false)
-  tab.resize(1040, 650)
-  tab
-}
-
-fn choice(scent: Str, rhythm: Str) -> Text { css(".source.scent-{scent} button", text: rhythm) }
-
-fn chosen_rhythms(tab: BrowserTab) -> List<Text> { tab.texts(css(".choices [aria-pressed=true]")) }
 
 test "a scent's chart and median are those of its followers, and a dash until it has some" {
   set_time_limit(4m)
@@ -683,11 +540,6 @@ test "R and Shift+R count once however long they're held, and a basket starts ag
   }
 }
 
-fn is_inside(inner: BoundingBox, outer: BoundingBox) -> Bool {
-  outer.x <= inner.x <= outer.x + outer.width - inner.width
-    and outer.y <= inner.y <= outer.y + outer.height - inner.height
-}
-
 test "on a phone the charts unfold whole, and a finger can choose every source's rhythm" {
   set_time_limit(4m)
   tab = open_street()
@@ -739,8 +591,6 @@ test "on a phone the swarm's figures lie well inside their backing" {
   }
 }
 
-fn is_white(color: TestColor) -> Bool { color.r > 150 and color.g > 150 }
-
 test "a held A ends a pause, and puts the moth down once, with a new thread" {
   set_time_limit(4m)
   tab = open_street()
@@ -789,8 +639,6 @@ test "A leaves a pause alone if no moth is followed, and keeps the exposure if o
   expect share_of(tab, some_of(twin_so_far().1), is_golden) > 0.6
 }
 
-fn doing(tab: BrowserTab) -> Text { tab.texts(css(".moth p"))[0] }
-
 test "Hunt again clears the moth's card but for its gaps, and a held Enter counts once" {
   set_time_limit(4m)
   tab = open_street()
@@ -826,9 +674,9 @@ test "on a phone a finger can tap Hunt again, and the tap doesn't reach the stre
   wait(125ms)
   (card, button) = (tab.bounding_box(css(".moth")), tab.bounding_box("Hunt again"))
   expect is_inside(button, card) and button.height >= 32.0
-  expect not overlaps(button, tab.bounding_box(css(".moth h2")))
+  expect not button.overlaps(tab.bounding_box(css(".moth h2")))
   others = tab.bounding_boxes(css("header, .tally, .unfold, .toolbar"))
-  expect (others + [first_grate(tab, width, height)]).all(box => not overlaps(card, box))
+  expect (others + [first_grate(tab, width, height)]).all(box => not card.overlaps(box))
 
   // A tap that reached the street would hang the jasmine again.
   for key in ["j", "p"] { tab.press(key) }
@@ -866,24 +714,6 @@ test "while the moth is falling or sipping dew, neither A nor its button does an
     expect tab.is_disabled("Hunt again") and tab.is_visible("Play") and tab.screen() == before
     tab.press("p")
   }
-}
-
-fn place_of(tab: BrowserTab, x: F64, y: F64) -> Vec2 {
-  window = tab.bounding_box(css("canvas"))
-  view = street.view_for(F32(window.width / window.height))
-  street.place_at(view, vec2(F32(x / window.width), F32(y / window.height)))
-}
-
-fn across(at: Vec2) -> List<Vec2> { line_of(at - vec2(3, 0), at + vec2(3, 0)) }
-
-fn has_baskets_at(tab: BrowserTab, honeysuckle: Vec2, jasmine: Vec2) -> Bool {
-  share_of(tab, across(honeysuckle), is_golden) > 0.3
-    and share_of(tab, across(jasmine), is_green) > 0.3
-}
-
-fn turn(tab: BrowserTab, width: Int, height: Int) {
-  tab.resize(width, height)
-  wait(125ms)
 }
 
 // Returns where the honeysuckle and the jasmine are. Both are too far out for an upright window.
@@ -1004,7 +834,7 @@ test "on a narrow touch screen the toolbar fits, and a finger can drag the grate
   (width, height) = each((320, 568), (344, 882))
   tab = open_street(width: width, height: height, has_touch_screen: true)
   (bar, grate) = (tab.bounding_box(css(".toolbar")), first_grate(tab, width, height))
-  expect is_inside(bar, tab.bounding_box(css("canvas"))) and not overlaps(bar, grate)
+  expect is_inside(bar, tab.bounding_box(css("canvas"))) and not bar.overlaps(grate)
 
   (x, y) = (grate.x + grate.width / 2.0, grate.y + grate.height / 2.0)
   tab.finger_down(css("canvas"), x, y)
@@ -1048,9 +878,9 @@ fn basket_box(tab: BrowserTab, at: Vec2) -> BoundingBox {
 
 fn are_in_the_clear(tab: BrowserTab, honeysuckle: Vec2, jasmine: Vec2) -> Bool {
   (one, other) = (basket_box(tab, honeysuckle), basket_box(tab, jasmine))
-  not overlaps(one, other)
+  not one.overlaps(other)
     and tab.bounding_boxes(css(words_and_controls))
-      .all(box => not overlaps(box, one) and not overlaps(box, other))
+      .all(box => not box.overlaps(one) and not box.overlaps(other))
 }
 
 test "with the breeze to the left, the buttons hang baskets where a drag can carry them" {

@@ -17,8 +17,8 @@ pub fn play(edit world: World, edit spotlight: Spotlight, ticks: Int) {
   }
 }
 
-// A window's width over its height, with about as many upright ones as not. They go from the tallest
-// that the street can be drawn to, to the widest, and the two ends are past those limits.
+// A window's width over its height, with about as many upright ones as not. They go from the
+// tallest that the street can be drawn to, to the widest, and the two ends are past those limits.
 pub fn shape_of(drawn: u8) -> F32 {
   match drawn {
     0 => 0
