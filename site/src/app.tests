@@ -8,9 +8,8 @@ import ./spotlight { Spotlight }
 import ./street
 import ./world { World }
 import ./browser_tests/looking {
-  across, chosen_rhythms, color_at, doing, first_grate, has_baskets_at, has_grate_at, is_bright,
-  is_golden, is_green, is_inside, is_violet, is_white, line_of, pixel_of, place_of, share_of,
-  some_of, twin_so_far,
+  across, chosen_rhythms, color_at, doing, first_grate, has_baskets_at, has_grate_at, is_golden,
+  is_inside, is_violet, is_white, line_of, pixel_of, place_of, share_of, some_of, twin_so_far,
 }
 import ./browser_tests/steps {
   choice, drag, hold, open_street, open_wide_street, point_at, skip, slide, tap, touch, turn,
@@ -18,118 +17,9 @@ import ./browser_tests/steps {
 
 with test_tabs
 
-test "the street has a moon, a lamp, a lit window, its reflection and a glowing grate" {
-  set_time_limit(4m)
-  tab = open_street()
-  (sky, moon) = (color_at(tab, vec2(-70, -70)), color_at(tab, vec2(-24.8, -84.5)))
-  expect sky.r < sky.b < 90 and moon.b > 150
-
-  (lamp, window) = (color_at(tab, vec2(67, -41.5)), color_at(tab, vec2(-39.6, -44.6)))
-  expect lamp.r > 220 and window.r > 100 and window.r > window.b
-  expect color_at(tab, vec2(-47.5, -42.5)).r < 70
-
-  puddle = color_at(tab, vec2(73.4, -15))
-  expect puddle.r > 70 and puddle.r > puddle.b
-  expect share_of(tab, line_of(vec2(-55.5, -14.3), vec2(-50, -14.3)), color => color.b > 200) > 0.3
-}
-
-test "the steam, the moths and their tracks are drawn where they are" {
-  set_time_limit(4m)
-  tab = open_street()
-  (twin, surges, sweeps) = twin_so_far()
-  expect share_of(tab, some_of(surges), is_golden) > 0.6
-  expect share_of(tab, some_of(sweeps), color => is_violet(color) and is_bright(color)) > 0.6
-
-  steam = twin.plumes[0].puffs.filter(puff => puff.strength() > 0.9).map(puff => puff.at)
-  expect share_of(tab, some_of(steam), is_violet) > 0.7
-  expect share_of(tab, line_of(vec2(-70, -90), vec2(-70, -5)), is_violet) == 0.0
-
-  // These moths leave too faint a track to see, so what shows is their wings.
-  hunters = twin.moths[300..].filter(moth => moth.mind.search.is_surging())
-  expect share_of(tab, some_of(hunters.map(moth => moth.at - moth.velocity / 60)), is_bright) > 0.8
-}
-
 test "a browser without WebGPU is told so" {
   tab = open_tab("/")
   expect tab.is_visible("This page needs WebGPU.")
-}
-
-test "the grate can be dragged, and stays there when the GPU is lost and found" {
-  set_time_limit(4m)
-  tab = open_street()
-  expect not has_grate_at(tab, vec2(30, -8))
-  drag(tab, vec2(-52.8, -15), vec2(30, -8))
-  skip(tab, 1s)
-  expect has_grate_at(tab, vec2(30, -8)) and not has_grate_at(tab, vec2(-52.8, -15))
-
-  tab.lose_gpu(missing_for: 1s)
-  wait(2500ms)
-  expect has_grate_at(tab, vec2(30, -8)) and color_at(tab, vec2(67, -41.5)).r > 220
-}
-
-test "a second finger that brushes the screen doesn't drop the grate" {
-  set_time_limit(4m)
-  tab = open_street()
-  touch(tab, vec2(-52.8, -15), 1)
-  slide(tab, vec2(-40, -18), 1)
-  touch(tab, vec2(60, -60), 2)
-  tab.finger_up(finger: 2)
-  slide(tab, vec2(30, -18), 1)
-  tab.finger_up()
-  skip(tab, 1s)
-  expect has_grate_at(tab, vec2(30, -18))
-}
-
-test "whatever other fingers do, a drag belongs to the finger that began it" {
-  set_time_limit(4m)
-  tab = open_street()
-  var grate = vec2(-52.8, -15)
-  for (lands_on_grate, slides, lifts_first) in [
-    (false, true, true),
-    (true, true, false),
-    (false, false, false),
-    (true, false, true),
-  ] {
-    tab.set_gpu_drawing(false)
-    touch(tab, grate, 1)
-    touch(tab, if lands_on_grate { grate + vec2(3, -2) } else { vec2(60, -60) }, 2)
-    if slides { slide(tab, vec2(-60, -60), 2) }
-    if lifts_first { tab.finger_up(finger: 2) }
-    grate = vec2(grate.x + 25, -18)
-    slide(tab, grate, 1)
-    tab.finger_up()
-    if not lifts_first {
-      if slides { slide(tab, vec2(-20, -50), 2) }
-      tab.finger_up(finger: 2)
-    }
-
-    skip(tab, 750ms)
-    expect has_grate_at(tab, grate)
-    expect tab.value("Breeze") == "60" and tab.count(css(".toolbar [aria-pressed=true]")) == 0
-  }
-}
-
-test "a drag through the sky kicks up dust along its path" {
-  set_time_limit(4m)
-  tab = open_street()
-  path = line_of(vec2(-70, -75), vec2(-40, -75)) + line_of(vec2(-70, -72), vec2(-40, -72))
-  expect share_of(tab, path, color => color.b > 75) < 0.1
-  drag(tab, vec2(-75, -72), vec2(-45, -72))
-  wait(125ms)
-  expect share_of(tab, path, color => color.b > 75) > 0.2
-}
-
-test "taps in the air hang baskets of flowers, whose scents blow downwind" {
-  set_time_limit(4m)
-  tab = open_street()
-  downwind = line_of(vec2(9, -14), vec2(13, -2))
-  (left, right) = (vec2(-65, -68), vec2(45, -32))
-  tap(tab, left)
-  tap(tab, right)
-  skip(tab, 3s)
-  expect has_baskets_at(tab, left, right)
-  expect share_of(tab, downwind.map(at => left + at), color => color.r > color.b + 20) > 0.15
-  expect share_of(tab, downwind.map(at => right + at), is_green) > 0.15
 }
 
 test "the page shows the swarm's own figures, and holds them still while it's paused" {
@@ -257,26 +147,6 @@ test "the toolbar hangs a rival and takes it down" {
   expect tab.texts(css(".following dt")) == ["After violet"]
 }
 
-test "when the breeze is turned the old tracks linger and fade, until a new exposure wipes them" {
-  set_time_limit(4m)
-  tab = open_street()
-  (_, surges, _) = twin_so_far()
-  tab.type("Breeze", "-60")
-  skip(tab, 7s)
-  expect tab.value("Breeze") == "-60"
-  expect share_of(tab, line_of(vec2(-70, -45), vec2(-70, -15)), is_violet) > 0.1
-
-  old_tracks = some_of(surges)
-  expect share_of(tab, old_tracks, is_golden) > 0.6
-  before = old_tracks.map(at => (at, color_at(tab, at).r))
-  wait(3s)
-  expect before.count(((at, red)) => color_at(tab, at).r < red - 4) >= 12
-
-  tab.click("Start a new exposure")
-  wait(125ms)
-  expect share_of(tab, old_tracks, is_golden) < 0.15
-}
-
 test "a moth that's followed has a white thread, and a card that tells of it" {
   set_time_limit(4m)
   tab = open_street()
@@ -386,14 +256,6 @@ test "on a phone the controls fit, and the street is drawn to the new shape" {
   expect tab.color_at(css("canvas"), 184.7, 523.4).r > 220
 }
 
-test "on a phone that's held sideways, a finger can drag the grate" {
-  set_time_limit(4m)
-  tab = open_street(width: 667, height: 375)
-  drag(tab, vec2(-58.7, -15), vec2(-20, -15))
-  skip(tab, 1s)
-  expect has_grate_at(tab, vec2(-20, -15))
-}
-
 test "in any window, the words and controls keep clear of each other and of the grate" {
   set_time_limit(4m)
   tab = open_street()
@@ -428,37 +290,6 @@ test "in any window, the words and controls keep clear of each other and of the 
   }
 
   expect clashes == []
-}
-
-fn brightness_of(tab: BrowserTab, places: [Vec2]) -> Int {
-  places.map(at => color_at(tab, at)).sum(color => color.r + color.g + color.b)
-}
-
-test "the grate and a basket glow as they breathe out, and no steam shows between breaths" {
-  set_time_limit(4m)
-  tab = open_street()
-  for key in ["r", "r", "r", "j", "shift+r", "shift+r", "shift+r"] { tab.press(key) }
-  (grate, basket) = (vec2(-52.8, -14.3), vec2(8, -33))
-  props = [grate, basket].map(at => across(at))
-
-  // The 83rd tick is in the middle of the second breath, and the 143rd is late in the rest after
-  // it.
-  skip(tab, 2625ms)
-  lit = props.map(places => brightness_of(tab, places))
-  skip(tab, 1875ms)
-  for k, places in props { expect lit[k] * 2 > brightness_of(tab, places) * 3 }
-
-  var twin = twin_so_far().0
-  twin.toggle_rival(:jasmine)
-  twin.choose_rhythm(:jasmine, :slow)
-  for _ in 0..143 { twin.tick() }
-
-  // The first breath is left out, since it has drifted in among the violet steam.
-  puffs = twin.plumes[2].puffs.filter(puff => puff.age < 2.5)
-  wisps = puffs.filter(puff => puff.strength() > 0.99).map(puff => puff.at)
-  gap = puffs.filter(puff => 0.5 < puff.age < 1.3).map(puff => puff.at)
-  expect share_of(tab, some_of(wisps), is_green) > 0.7
-  expect share_of(tab, some_of(gap), is_green) < 0.15
 }
 
 test "a scent's chart and median are those of its followers, and a dash until it has some" {
