@@ -1,0 +1,82 @@
+// The words and controls fit the window. test/layout.py tries many more windows, and larger text.
+import test_tabs { BoundingBox, css, wait }
+import ./looking { first_grate, has_grate_at, is_inside, place_of }
+import ./steps { open_street, skip }
+
+with test_tabs
+
+test "in any window, the words and controls keep clear of each other and of the grate" {
+  set_time_limit(4m)
+  tab = open_street()
+  tab.set_gpu_drawing(false)
+  for key in ["h", "j", "f", "p"] { tab.press(key) }
+  wait(125ms)
+
+  var clashes = List<Text>()
+  for width in [320, 360, 380, 401, 480, 568, 640, 641, 667, 844, 1000, 1001, 1440] {
+    for height in [320, 361, 375, 430, 480, 481, 561, 568, 740, 900] {
+      if max(width, height) < 568 { continue }
+      tab.resize(width, height)
+      var boxes: List<(Str, BoundingBox)> = [("grate", first_grate(tab, width, height))]
+      is_folded = tab.is_visible(css(".unfold"))
+      expect is_folded != tab.is_visible(css(".rhythms"))
+      for name in [
+        "header",
+        ".tally",
+        ".moth",
+        ".toolbar",
+        if is_folded { ".unfold" } else { ".rhythms" },
+      ] {
+        box = tab.bounding_box(css(name))
+        expect is_inside(box, tab.bounding_box(css("canvas")))
+        for (other, its_box) in boxes {
+          if box.overlaps(its_box) { clashes.push("{name} and {other} at {width}x{height}") }
+        }
+
+        boxes.push((name, box))
+      }
+    }
+  }
+
+  expect clashes == []
+}
+
+test "on a narrow touch screen the toolbar fits, and a finger can drag the grate from its middle" {
+  set_time_limit(4m)
+  (width, height) = each((320, 568), (344, 882))
+  tab = open_street(width: width, height: height, has_touch_screen: true)
+  (bar, grate) = (tab.bounding_box(css(".toolbar")), first_grate(tab, width, height))
+  expect is_inside(bar, tab.bounding_box(css("canvas"))) and not bar.overlaps(grate)
+
+  (x, y) = (grate.x + grate.width / 2.0, grate.y + grate.height / 2.0)
+  tab.finger_down(css("canvas"), x, y)
+  tab.finger_move(css("canvas"), x + 100.0, y)
+  tab.finger_up()
+
+  // With fewer pixels than a phone has, the grate's slots are too thin for `has_grate_at`.
+  tab.resize(width, height, pixel_ratio: 2.0)
+  skip(tab, 1s)
+  expect has_grate_at(tab, place_of(tab, x + 100.0, y))
+}
+
+// A test can only read the canvas's colors, so how dark the backing is has to be seen in a picture.
+test "on a phone the swarm's figures lie well inside their backing" {
+  set_time_limit(4m)
+  tab = open_street()
+  tab.set_gpu_drawing(false)
+  for key in ["h", "j"] { tab.press(key) }
+  for (width, height) in [(320, 568), (380, 740), (667, 375)] {
+    tab.resize(width, height)
+    wait(1s)
+    backing = tab.bounding_box(css(".tally"))
+    middle = BoundingBox {
+      x: backing.x + 6.0,
+      y: backing.y + 6.0,
+      width: backing.width - 12.0,
+      height: backing.height - 12.0,
+    }
+
+    figures = tab.bounding_boxes(css(".tally dt, .tally dd"))
+    expect figures.size == 12 and figures.all(box => is_inside(box, middle))
+  }
+}
