@@ -90,6 +90,19 @@ test "a source that's pushed in and back keeps its rhythm, and a key that can't 
   expect world.sources == twin.sources
 }
 
+test "a basket goes back, and leaves the other where the viewer put it on top of it" {
+  var world = World.new(F32(1000) / 500, 1, moths: 0)
+  world.add_source(:honeysuckle, vec2(36, -50))
+  world.resize(F32(380) / 760)
+  expect world.rivals()[0].at == vec2(32, -50)
+
+  world.toggle_rival(:jasmine)
+  world.move_source(:jasmine, vec2(32, -50))
+  run_for(edit world, 1)
+  world.resize(F32(1000) / 500)
+  expect world.rivals().map(rival => rival.at) == [vec2(36, -50), vec2(32, -50)]
+}
+
 // ---- A paused picture comes back exactly ----
 
 test "whatever came before a pause, each window shows the same sources every time that it's back" (
@@ -123,6 +136,17 @@ test "a paused source that's gliding stays as it is in a window that has room fo
   world.tick()
   before = copy world.sources
   world.resize(2)
+  expect world.sources == before and before[0].at != before[0].goal
+}
+
+test "a gliding source comes back mid-glide, if all that happened meanwhile was undone" {
+  var world = World.new(1.6, 1, moths: 0)
+  world.nudge_grate(vec2(8, 0))
+  world.tick()
+  before = copy world.sources
+  world.resize(0.5)
+  for _ in 0..2 { world.toggle_rival(:jasmine) }
+  world.resize(1.6)
   expect world.sources == before and before[0].at != before[0].goal
 }
 

@@ -97,6 +97,22 @@ test "a rhythm keeps time through years, midnight, a move and a new window" {
   expect seen == breath_and_rest(60) + breath_and_rest(60)
 }
 
+test "hanging a basket and taking it down leaves the other sources' rhythms alone" {
+  var world = World.new(1.6, 1, moths: 0), grate = List<Int>(), jasmine = List<Int>()
+  world.toggle_rival(:jasmine)
+  world.choose_rhythm(:violet, :slow)
+  world.choose_rhythm(:jasmine, :pulsing)
+  for tick in 1..=150 {
+    world.tick()
+    if has_breathed(world, :violet) { grate.push(tick) }
+    if has_breathed(world, :jasmine) { jasmine.push(tick) }
+    if tick is 20 | 50 { world.toggle_rival(:honeysuckle) }
+  }
+
+  expect grate == [1, 76].flat_map(first => List.filled_by(15, k => first + k))
+  expect jasmine == [1, 46, 91, 136].flat_map(first => List.filled_by(15, k => first + k))
+}
+
 test "in ten minutes, neither the grate's rhythm nor a basket's slips by a tick" {
   set_time_limit(4m)
   (chosen, round) = each((Rhythm.slow, 75), (Rhythm.pulsing, 45))

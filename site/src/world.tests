@@ -211,6 +211,16 @@ test "a rival feeds moths while it hangs, and is forgotten once it's taken down"
   expect world.moths.all(moth => moth.mind.search.trail != :honeysuckle)
 }
 
+test "where two baskets overlap, a moth tastes the one that was hung first" {
+  (first, second) = each((Scent.jasmine, Scent.honeysuckle), (Scent.honeysuckle, Scent.jasmine))
+  var world = World.new(1.6, 1, moths: 0)
+  world.add_source(first, vec2(0, -60))
+  world.add_source(second, vec2(3, -60))
+  world.tick()
+  expect senses_at(world, vec2(3, -60), 1).nectar == first
+  expect senses_at(world, vec2(6, -60), 1).nectar == second
+}
+
 // A drinking moth creeps upwind, so one that lands near the far side can slip off.
 test "nine meals in ten go on until the moth is full" {
   var world = World.new(1.6, each(u32(1), 2), moths: 300), meals = List<Bool>()
