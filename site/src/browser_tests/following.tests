@@ -94,6 +94,19 @@ test "Hunt again clears the moth's card but for its gaps, and a held Enter count
   expect tab.count(css(".moth rect")) >= 3
 }
 
+test "turning the spotlight off and on picks afresh, even in the middle of a hunt" {
+  set_time_limit(4m)
+  tab = open_street(width: 380, height: 740)
+  tab.set_gpu_drawing(false)
+  tab.press("f")
+  wait(250ms)
+  tab.press("a")
+  wait(125ms)
+  hunter = tab.texts(css(".moth h2"))
+  for key in ["f", "f"] { tab.press(key) }
+  expect tab.texts(css(".moth h2")) != hunter and doing(tab) == "Surging upwind"
+}
+
 test "on a phone a finger can tap Hunt again, and the tap doesn't reach the street" {
   set_time_limit(4m)
   (width, height) = each((320, 568), (380, 740), (667, 375))

@@ -1,7 +1,7 @@
 // The keyboard, the toolbar and the help.
 import shading { vec2 }
 import test_tabs { css, wait }
-import ./looking { chosen_rhythms, has_baskets_at, has_grate_at }
+import ./looking { chosen_rhythms, has_baskets_at, has_grate_at, place_of }
 import ./steps { hold, open_street, open_wide_street, skip }
 
 with test_tabs
@@ -98,6 +98,20 @@ test "the toolbar hangs a rival and takes it down" {
   tab.click("Jasmine")
   wait(125ms)
   expect tab.texts(css(".following dt")) == ["After violet"]
+}
+
+test "the Breeze slider keeps its arrow keys from the grate" {
+  set_time_limit(4m)
+  tab = open_street()
+  tab.set_gpu_drawing(false)
+  tab.focus("Breeze")
+  expect tab.value("Breeze") == "60"
+  tab.press("left")
+  wait(500ms)
+  tab.press("left")
+  skip(tab, 1s)
+  expect tab.value("Breeze") == "56"
+  expect has_grate_at(tab, vec2(place_of(tab, 136.0, 0.0).x, -15))
 }
 
 test "the help opens at its top, however short the window is" {

@@ -64,6 +64,20 @@ pub fn has_baskets_at(tab: BrowserTab, honeysuckle: Vec2, jasmine: Vec2) -> Bool
     and share_of(tab, across(jasmine), is_green) > 0.3
 }
 
+pub fn shows_steam_of(tab: BrowserTab, twin: World) -> Bool {
+  share_of(tab, thick_steam_of(twin), is_violet) > 0.7
+}
+
+pub fn thick_steam_of(twin: World) -> List<Vec2> {
+  some_of(twin.plumes[0].puffs.filter(puff => puff.strength() > 0.9).map(puff => puff.at))
+}
+
+// These moths leave too faint a track to see, so what shows is their wings.
+pub fn shows_moths_of(tab: BrowserTab, twin: World) -> Bool {
+  hunters = twin.moths[300..].filter(moth => moth.mind.search.is_surging())
+  share_of(tab, some_of(hunters.map(moth => moth.at - moth.velocity / 60)), is_bright) > 0.8
+}
+
 // A world that has gone just as the page's has in `open_street`, so a test knows where to look.
 // With it are the places where its brightest moths surged, and where they made their first sweeps.
 pub fn twin_so_far() -> (World, List<Vec2>, List<Vec2>) {
@@ -84,6 +98,18 @@ pub fn twin_so_far() -> (World, List<Vec2>, List<Vec2>) {
 
 pub fn chosen_rhythms(tab: BrowserTab) -> List<Text> {
   tab.texts(css(".choices [aria-pressed=true]"))
+}
+
+// What the tally should say of a street that has only its grate.
+pub fn figures_of(twin: World) -> List<Text> {
+  tanks = twin.moths.map(moth => moth.mind.tank)
+  (carried, burned) = (tanks.sum(tank => tank.carried), tanks.sum(tank => tank.burned))
+  [
+    "{twin.moths.count(moth => moth.mind.search.trail is not none).with_commas()} moths",
+    (carried + burned).with_commas(),
+    carried.with_commas(),
+    burned.with_commas(),
+  ]
 }
 
 // What the card says that the followed moth is doing.

@@ -2,8 +2,8 @@
 import shading { Vec2, vec2 }
 import test_tabs { BrowserTab, wait }
 import ./looking {
-  across, color_at, is_bright, is_golden, is_green, is_violet, line_of, share_of, some_of,
-  twin_so_far,
+  across, color_at, is_bright, is_golden, is_green, is_violet, line_of, share_of, shows_moths_of,
+  shows_steam_of, some_of, twin_so_far,
 }
 import ./steps { open_street, skip }
 
@@ -35,13 +35,8 @@ test "the steam, the moths and their tracks are drawn where they are" {
   expect share_of(tab, some_of(surges), is_golden) > 0.6
   expect share_of(tab, some_of(sweeps), color => is_violet(color) and is_bright(color)) > 0.6
 
-  steam = twin.plumes[0].puffs.filter(puff => puff.strength() > 0.9).map(puff => puff.at)
-  expect share_of(tab, some_of(steam), is_violet) > 0.7
+  expect shows_steam_of(tab, twin) and shows_moths_of(tab, twin)
   expect share_of(tab, line_of(vec2(-70, -90), vec2(-70, -5)), is_violet) == 0.0
-
-  // These moths leave too faint a track to see, so what shows is their wings.
-  hunters = twin.moths[300..].filter(moth => moth.mind.search.is_surging())
-  expect share_of(tab, some_of(hunters.map(moth => moth.at - moth.velocity / 60)), is_bright) > 0.8
 }
 
 test "the grate and a basket glow as they breathe out, and no steam shows between breaths" {

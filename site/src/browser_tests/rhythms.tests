@@ -78,3 +78,25 @@ test "on a phone the charts unfold whole, and a finger can choose every source's
     tab.tap("Fold away")
   }
 }
+
+test "a tap that closes the panel reaches the street, unless it's on Fold away" {
+  set_time_limit(4m)
+  is_on_button = each(false, true)
+  tab = open_street(width: 380, height: 740, has_touch_screen: true)
+  tab.set_gpu_drawing(false)
+  tab.tap("Rhythms")
+  wait(250ms)
+  expect tab.is_visible("Fold away")
+  if is_on_button {
+    tab.tap("Fold away")
+  } else {
+    tab.finger_down(css("canvas"), 100.0, 450.0)
+    tab.finger_up()
+  }
+
+  wait(250ms)
+  expect not tab.is_visible("Fold away")
+  scents = tab.texts(css(".following dt"))
+  expect scents
+    == if is_on_button { ["After violet"] } else { ["After violet", "After honeysuckle"] }
+}

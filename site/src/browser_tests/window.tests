@@ -1,10 +1,11 @@
 // What lasts through a change of window, and through the loss of the GPU.
 import shading { Vec2, vec2 }
 import test_tabs { BrowserTab, css, wait }
+import ../helpers { run_for }
 import ../street
 import ./looking {
-  across, color_at, has_baskets_at, has_grate_at, is_golden, is_violet, line_of, place_of, share_of,
-  some_of, twin_so_far,
+  across, color_at, figures_of, has_baskets_at, has_grate_at, is_golden, is_violet, line_of,
+  place_of, share_of, some_of, twin_so_far,
 }
 import ./steps { drag, open_street, skip, tap, turn }
 
@@ -46,6 +47,26 @@ test "the swarm keeps its fuel and what it has learned through a new window and 
   tab.lose_gpu(missing_for: 1s)
   wait(3s)
   expect tab.texts(css("dd")) == figures
+}
+
+// A resize would give the street new eddies, and the moths would part from their twins.
+test "a new GPU leaves the street as it was, if the window has kept its shape" {
+  set_time_limit(4m)
+  tab = open_street()
+  tab.set_gpu_drawing(false)
+  tab.click("Pause")
+  tab.lose_gpu(missing_for: 1s)
+  wait(500ms)
+  tab.resize(1040, 650)
+  wait(2500ms)
+  tab.click("Play")
+  wait(3s)
+  tab.click("Pause")
+  wait(500ms)
+
+  var twin = twin_so_far().0
+  run_for(edit twin, 3)
+  expect tab.texts(css(".tally dd")) == figures_of(twin)
 }
 
 test "the tracks keep their places in any window, and a paused picture comes back exactly" {
