@@ -1,4 +1,5 @@
 import shading { vec2 }
+import ./arrangement
 import ./wind { Wind }
 
 const view = street.view_for(1.6)
@@ -18,7 +19,7 @@ fn air_from(take mouth: Source) -> (Air, Plume) {
 
 test "a scent is smelled in its steam, and nowhere else" {
   scent = each(Scent.violet, Scent.honeysuckle, Scent.jasmine)
-  mouth = Source.new(scent, vec2(-40, -30), view)
+  mouth = Source.new(scent, arrangement.allowed_place(scent, vec2(-40, -30), view))
   (air, steam) = air_from(mouth)
   thick = steam.puffs.filter(puff => puff.strength() > 0.9)
   expect thick.size > 100 and thick.all(puff => air.senses_at(puff.at, 0.5).whiff == scent)
@@ -35,7 +36,7 @@ test "a scent is smelled in its steam, and nowhere else" {
 }
 
 test "nectar is tasted only at the source, and dew only on the ground" {
-  (air, _) = air_from(Source.new(:jasmine, vec2(0, -60), view))
+  (air, _) = air_from(Source.new(:jasmine, vec2(0, -60)))
   expect air.senses_at(vec2(-4, -60), 1) == Senses { whiff: :jasmine, nectar: :jasmine }
   expect air.senses_at(vec2(-5, -60), 1) == Senses {}
   expect air.senses_at(vec2(-5, -20), 1) == Senses { is_on_ground: true }

@@ -21,6 +21,13 @@ fn spacing(one: Vec2, other: Vec2) -> F32 { ((one - other) / vec2(10, 11)).max_a
 
 // ---- Every source stays in sight ----
 
+test "the grate can't leave the road, and a basket can't leave the window" {
+  view = street.view_for(1.6)
+  expect allowed_place(:violet, vec2(20, -70), view) == vec2(20, -20.5)
+  expect allowed_place(:jasmine, vec2(20, -70), view) == vec2(20, -70)
+  expect allowed_place(:jasmine, vec2(-500, 9), view) == vec2(-74, -29.5)
+}
+
 test "whatever the viewer does, every source is in sight, with or without a tick" (
   steps: List<(Meddling, Bool)>,
 ) {
@@ -96,7 +103,7 @@ test "a basket goes back, and leaves the other where the viewer put it on top of
   world.resize(F32(380) / 760)
   expect world.rivals()[0].at == vec2(32, -50)
 
-  world.toggle_rival(:jasmine)
+  world.toggle_rival(:jasmine, covers: [])
   world.move_source(:jasmine, vec2(32, -50))
   run_for(edit world, 1)
   world.resize(F32(1000) / 500)
@@ -145,7 +152,7 @@ test "a gliding source comes back mid-glide, if all that happened meanwhile was 
   world.tick()
   before = copy world.sources
   world.resize(0.5)
-  for _ in 0..2 { world.toggle_rival(:jasmine) }
+  for _ in 0..2 { world.toggle_rival(:jasmine, covers: []) }
   world.resize(1.6)
   expect world.sources == before and before[0].at != before[0].goal
 }
@@ -153,14 +160,14 @@ test "a gliding source comes back mid-glide, if all that happened meanwhile was 
 // ---- A button or a key hangs a basket in the clear ----
 
 test "a basket is hung in its usual place if that's clear, and else in the nearest that is" {
-  (covered, expected) = each(
-    (Area { low: vec2(0.2, 0), high: vec2(1, 0.3) }, vec2(-80, -56)),
-    (Area { low: vec2(0, 0), high: vec2(0.25, 0.5) }, vec2(-80, -42)),
-    (Area { low: vec2(0, 0), high: vec2(0.25, 0.75) }, vec2(-44, -56)),
-    (Area { low: vec2(0, 0), high: vec2(1, 1) }, vec2(-80, -56)),
+  (cover, expected) = each(
+    (Cover { low_uv: vec2(0.2, 0), high_uv: vec2(1, 0.3) }, vec2(-80, -56)),
+    (Cover { low_uv: vec2(0, 0), high_uv: vec2(0.25, 0.5) }, vec2(-80, -42)),
+    (Cover { low_uv: vec2(0, 0), high_uv: vec2(0.25, 0.75) }, vec2(-44, -56)),
+    (Cover { low_uv: vec2(0, 0), high_uv: vec2(1, 1) }, vec2(-80, -56)),
   )
   var world = World.new(2, 1, moths: 0)
-  world.toggle_rival(:honeysuckle, covered: [covered])
+  world.toggle_rival(:honeysuckle, covers: [cover])
   expect (world.rivals()[0].at - expected).length() < 0.001
 }
 
@@ -170,6 +177,6 @@ test "wherever the viewer has put one basket, a key doesn't hang the other on to
 ) {
   var world = World.new(1, 1, moths: 0)
   world.add_source(:honeysuckle, vec2(5, -33) + vec2(F32(x), F32(y)) / 8)
-  world.toggle_rival(:jasmine)
+  world.toggle_rival(:jasmine, covers: [])
   expect spacing(world.sources[1].at, world.sources[2].at) >= 1
 }

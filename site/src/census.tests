@@ -4,7 +4,7 @@ import ./search { Gap }
 test "the ledger balances at every tick, and what's drunk and burned only grows" {
   var world = World.new(1.6, 1, moths: 200), last = take_of(world).ledger
   start = copy last
-  world.toggle_rival(:jasmine)
+  world.toggle_rival(:jasmine, covers: [])
   for _ in 0..400 {
     world.tick()
     ledger = take_of(world).ledger
@@ -18,7 +18,7 @@ test "the ledger balances at every tick, and what's drunk and burned only grows"
 
 test "each chart has the gaps that its own followers expect of its own scent" {
   var world = World.new(1.6, 1, moths: 300)
-  world.toggle_rival(:jasmine)
+  world.toggle_rival(:jasmine, covers: [])
   expect take_of(world).following.map(entry => entry.chart.median) == [none, none]
 
   run_for(edit world, 20)
@@ -61,7 +61,7 @@ test "the swarm learns a Steady grate and a Slow jasmine at the same time" {
   set_time_limit(4m)
   var world = opening_street()
   world.choose_rhythm(:violet, :steady)
-  world.toggle_rival(:jasmine)
+  world.toggle_rival(:jasmine, covers: [])
   world.choose_rhythm(:jasmine, :slow)
   run_for(edit world, 90)
   expect medians(world)[1] >= medians(world)[0] * 1.5
@@ -70,7 +70,7 @@ test "the swarm learns a Steady grate and a Slow jasmine at the same time" {
 test "a moth that's sent from its meal to hunt again no longer counts as a follower" {
   set_time_limit(4m)
   var world = opening_street(), found: Size? = none
-  world.toggle_rival(:honeysuckle)
+  world.toggle_rival(:honeysuckle, covers: [])
   while found is none {
     world.tick()
     found = world.moths.find_where(moth => {

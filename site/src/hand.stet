@@ -1,8 +1,8 @@
 // What the viewer's pointer does to the world. A drag carries the source that it began on, or else
 // stirs the air. Places are given as a `uv` in the window.
 import shading { Vec2 }
+import ./arrangement
 import ./scent { Scent }
-import ./source
 import ./street
 import ./world { World }
 
@@ -49,7 +49,7 @@ pub fn tap(edit world: World, uv: Vec2) {
     world.move_source(:violet, at)
   } else if Scent.all.first_where(scent => not world.has(scent)) is some(missing) {
     // Near an edge, the basket would hang some way from the tap, where there may be one already.
-    place = source.allowed_place(missing, at, world.view)
+    place = arrangement.allowed_place(missing, at, world.view)
     if world.source_near(place) is none { world.add_source(missing, place) }
   } else if world.rivals().min_by(rival => (rival.at - at).length()) is some(nearest) {
     world.move_source(nearest.scent, at)

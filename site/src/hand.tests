@@ -1,4 +1,5 @@
 import shading { vec2 }
+import ./source
 
 // The window is 200 wide and 100 high, and the grate starts at (-66, -15).
 fn empty_street() -> World { World.new(2, 1, moths: 0) }

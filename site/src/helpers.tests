@@ -39,7 +39,7 @@ pub fn meddle(edit world: World, meddling: Meddling) {
   match meddling {
     :stir(x, y, across, down) => world.stir(vec2(F32(x), F32(y)), vec2(F32(across), F32(down)))
     :move(scent, x, y) => world.move_source(scent, vec2(F32(x), F32(y)))
-    :toggle(scent) => world.toggle_rival(scent)
+    :toggle(scent) => world.toggle_rival(scent, covers: [])
     :choose(scent, chosen) => world.choose_rhythm(scent, chosen)
     :gust => world.gust()
     :resize(shape) => world.resize(shape_of(shape))

@@ -4,7 +4,7 @@ import ./street
 const view = street.view_for(1.6)
 
 fn steam_for(edit plume: Plume, seconds: Int, has_source: Bool) {
-  var wind = Wind.new(view, 1, 1), grate = Source.new(:violet, vec2(-50, -15), view)
+  var wind = Wind.new(view, 1, 1), grate = Source.new(:violet, vec2(-50, -15))
   for _ in 0..seconds * street.ticks_per_second {
     wind.tick(0)
     grate.tick()
@@ -31,7 +31,7 @@ test "a plume stops growing, and is gone soon after its source is" {
 
 test "a breath tapers at both ends, and is drawn out along the wind" {
   wind = Wind.new(view, 0, 1)
-  var plume = Plume.new(:violet), grate = Source.new(:violet, vec2(0, -15), view)
+  var plume = Plume.new(:violet), grate = Source.new(:violet, vec2(0, -15))
   grate.choose(each(Rhythm.pulsing, Rhythm.slow))
   for _ in 0..15 {
     grate.tick()

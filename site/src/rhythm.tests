@@ -50,8 +50,8 @@ test "the grate's rhythms go round in order, and only the newest basket's follow
   world.next_basket_rhythm()
   expect rhythms_in(world) == [:natural]
 
-  world.toggle_rival(:jasmine)
-  world.toggle_rival(:honeysuckle)
+  world.toggle_rival(:jasmine, covers: [])
+  world.toggle_rival(:honeysuckle, covers: [])
   for expected in [Rhythm.steady, Rhythm.pulsing, Rhythm.slow, Rhythm.natural] {
     world.next_grate_rhythm()
     expect rhythms_in(world) == [expected, :natural, :natural]
@@ -63,14 +63,14 @@ test "the grate's rhythms go round in order, and only the newest basket's follow
 
 test "a basket that's hung again is Natural, and the moths remember what they learned of it" {
   var world = World.new(1.6, 1, moths: 200)
-  world.toggle_rival(:honeysuckle)
+  world.toggle_rival(:honeysuckle, covers: [])
   world.next_basket_rhythm()
   run_for(edit world, 10)
   learned = world.moths.map(moth => moth.mind.search.usual_gaps)
   expect learned.count(gaps => gaps[1] != gaps[2]) > 10
 
-  world.toggle_rival(:honeysuckle)
-  world.toggle_rival(:honeysuckle)
+  world.toggle_rival(:honeysuckle, covers: [])
+  world.toggle_rival(:honeysuckle, covers: [])
   expect rhythms_in(world) == [:natural, :natural]
   expect world.moths.map(moth => moth.mind.search.usual_gaps) == learned
 }
@@ -81,7 +81,7 @@ test "each source keeps its rhythm's time from the moment that it's chosen, even
   scent = each(Scent.violet, Scent.honeysuckle, Scent.jasmine)
   (chosen, rest) = each((Rhythm.steady, 0), (Rhythm.pulsing, 30), (Rhythm.slow, 60))
   var world = World.new(1.6, 1, moths: 0)
-  world.toggle_rival(scent)
+  world.toggle_rival(scent, covers: [])
   world.choose_rhythm(scent, chosen)
   for _ in 0..3 {
     expect breathing_for(edit world, scent, 15 + rest) == breath_and_rest(rest)
@@ -99,14 +99,14 @@ test "a rhythm keeps time through years, midnight, a move and a new window" {
 
 test "hanging a basket and taking it down leaves the other sources' rhythms alone" {
   var world = World.new(1.6, 1, moths: 0), grate = List<Int>(), jasmine = List<Int>()
-  world.toggle_rival(:jasmine)
+  world.toggle_rival(:jasmine, covers: [])
   world.choose_rhythm(:violet, :slow)
   world.choose_rhythm(:jasmine, :pulsing)
   for tick in 1..=150 {
     world.tick()
     if has_breathed(world, :violet) { grate.push(tick) }
     if has_breathed(world, :jasmine) { jasmine.push(tick) }
-    if tick is 20 | 50 { world.toggle_rival(:honeysuckle) }
+    if tick is 20 | 50 { world.toggle_rival(:honeysuckle, covers: []) }
   }
 
   expect grate == [1, 76].flat_map(first => List.filled_by(15, k => first + k))
@@ -118,7 +118,7 @@ test "in ten minutes, neither the grate's rhythm nor a basket's slips by a tick"
   (chosen, round) = each((Rhythm.slow, 75), (Rhythm.pulsing, 45))
   var world = World.new(1, 1, moths: 0)
   for scent in Scent.all {
-    world.toggle_rival(scent)
+    world.toggle_rival(scent, covers: [])
     world.choose_rhythm(scent, chosen)
   }
 

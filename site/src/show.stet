@@ -85,7 +85,7 @@ pub fn Show.obey(edit self, order: Order) {
     :next_grate_rhythm => @world.next_grate_rhythm()
     :next_basket_rhythm => @world.next_basket_rhythm()
     :gust => @world.gust()
-    :toggle_rival(scent) => @world.toggle_rival(scent, covered: overlay.covered())
+    :toggle_rival(scent) => @world.toggle_rival(scent, overlay.covers())
     :lean(degrees) => @world.lean_breeze(F32(degrees).to_radians())
     :toggle_spotlight => @spotlight = if @spotlight is none { Spotlight.new(@world) } else { none }
     :hunt_again => if edit @spotlight is some(spotlight) { spotlight.hunt_again(edit @world) }

@@ -1,9 +1,9 @@
 // The things that give off a scent. Violet's is a grate in the road, and each of its rivals' is a
-// basket of flowers that hangs in the air.
-import shading { Camera2d, Vec2, vec2 }
+// basket of flowers that hangs in the air. arrangement.stet decides where they may be.
+import shading { Vec2 }
 import ./rhythm { Rhythm, breath_ticks }
 import ./scent { Scent }
-import ./street { curb_y, tick_seconds }
+import ./street { tick_seconds }
 
 // A moth that's this near can drink.
 pub const reach: F32 = 4.4
@@ -21,40 +21,22 @@ pub data Source {
   rhythm_ticks: Int = 0,
 }
 
-pub fn Source.new(scent: Scent, near: Vec2, view: Camera2d) -> Source {
+pub fn Source.new(scent: Scent, at: Vec2) -> Source {
   claim result.scent == scent and result.rhythm == :natural
 
-  at = allowed_place(scent, near, view)
   Source { scent, at, goal: at, home: at }
 }
 
-// Every source stays in sight. The grate stays in the road, and a basket stays above it.
-pub fn allowed_place(scent: Scent, wanted: Vec2, view: Camera2d) -> Vec2 {
-  (top, bottom) = if scent == :violet {
-    (curb_y + 3, F32(-4))
-  } else {
-    (view.top_left.y + 10, curb_y - 6)
-  }
-
-  side = view.size.x / 2 - 6
-  wanted.max(vec2(-side, top)).min(vec2(side, bottom))
-}
-
 // A move that gets nowhere, as against the window's edge, doesn't give it a new home.
-pub fn Source.move_to(edit self, wanted: Vec2, view: Camera2d) {
+pub fn Source.move_to(edit self, place: Vec2) {
   claim identical(self, Source { ..old self, goal: @goal, home: @home })
 
-  place = allowed_place(@scent, wanted, view)
   if place != @goal { (@goal, @home) = (place, place) }
 }
 
-// Whether it's at home or on its way there, and this window has room for it all the way.
-pub fn Source.is_at_home_in(self, view: Camera2d) -> Bool {
-  @goal == @home and [@at, @home].all(place => allowed_place(@scent, place, view) == place)
-}
+pub fn Source.is_basket(self) -> Bool { @scent != :violet }
 
-// How far the window has pushed it from home.
-pub fn Source.push(self) -> F32 { (@goal - @home).length() }
+pub fn Source.distance_from_home(self) -> F32 { (@goal - @home).length() }
 
 pub fn Source.jump_to(edit self, place: Vec2) { (@at, @goal) = (place, place) }
 
@@ -95,11 +77,4 @@ pub fn Source.is_resting(self) -> Bool {
   }
 
   @beat() >= breath_ticks
-}
-
-test "the grate can't leave the road, and a basket can't leave the window" {
-  view = street.view_for(1.6)
-  expect Source.new(:violet, vec2(20, -70), view).at == vec2(20, -20.5)
-  expect Source.new(:jasmine, vec2(20, -70), view).at == vec2(20, -70)
-  expect Source.new(:jasmine, vec2(-500, 9), view).at == vec2(-74, -29.5)
 }

@@ -1,7 +1,7 @@
 // Everything that moves in the street. It's all on the CPU, and draw/picture.stet draws it.
-import shading { Camera2d, Vec2, vec2 }
+import shading { Camera2d, Vec2 }
 import ./air { Air }
-import ./arrangement { Area }
+import ./arrangement { Cover, allowed_place }
 import ./dust { Dust }
 import ./mind { Senses }
 import ./moth { Moth }
@@ -47,7 +47,7 @@ pub fn World.new(aspect: F32, seed: u32, moths: Size = moth_count) -> World {
   var world = World {
     view,
     wind: Wind.new(view, aspect.atan() * 1.02, seed),
-    sources: [Source.new(:violet, vec2(view.size.x * -0.33, -15), view)],
+    sources: [Source.new(:violet, arrangement.start_of_grate(view))],
     plumes: Scent.all.map(scent => Plume.new(scent)),
     moths: List.filled_by(moths, k => Moth.new(seed *% 65_536 +% u32.wrap(k), view)),
     dust: Dust(),
@@ -98,7 +98,7 @@ pub fn World.move_source(edit self, scent: Scent, to: Vec2) {
   claim keeps_rhythms(old @sources, @sources, ticks: 0)
 
   for edit source in @sources {
-    if source.scent == scent { source.move_to(to, @view) }
+    if source.scent == scent { source.move_to(allowed_place(scent, to, @view)) }
   }
 }
 
@@ -142,28 +142,28 @@ pub fn World.next_basket_rhythm(edit self) {
   if @rivals().last() is some(newest) { @choose_rhythm(newest.scent, rhythm.next(newest.rhythm)) }
 }
 
-pub fn World.rivals(self) -> List<Source> { @sources.filter(source => source.scent != :violet) }
+pub fn World.rivals(self) -> List<Source> { @sources.filter(source => source.is_basket()) }
 
 pub fn World.has(self, scent: Scent) -> Bool { @sources.any(source => source.scent == scent) }
 
 pub fn World.add_source(edit self, scent: Scent, near: Vec2) {
   claim identical(self, World { ..old self, sources: @sources })
 
-  if not @has(scent) { @sources.push(Source.new(scent, near, @view)) }
+  if not @has(scent) {
+    @sources.push(Source.new(scent, allowed_place(scent, near, @view)))
+  }
 }
 
-// Takes a rival's basket down, or hangs it toward the upwind side of the window, clear of the parts
-// that are `covered`, which are given as `uv`s. The grate stays.
-pub fn World.toggle_rival(edit self, scent: Scent, covered: [Area] = []) {
+// Takes a rival's basket down, or hangs it clear of these covers. The grate stays.
+pub fn World.toggle_rival(edit self, scent: Scent, covers: [Cover]) {
   claim identical(self, World { ..old self, sources: @sources })
 
   if scent == :violet { return }
   if @has(scent) {
     @sources.retain(source => source.scent != scent)
   } else {
-    spot = if scent == :honeysuckle { vec2(-0.4, -0.56) } else { vec2(0.05, -0.33) }
-    wanted = spot * @view.size * vec2(if @wind.lean < 0 { -1 } else { 1 }, 1)
-    @add_source(scent, arrangement.place_to_hang(scent, wanted, covered, @rivals(), @view))
+    wanted = arrangement.usual_place(scent, @wind.lean, @view)
+    @add_source(scent, arrangement.place_to_hang(scent, wanted, covers, @rivals(), @view))
   }
 }
 

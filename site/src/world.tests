@@ -1,4 +1,5 @@
 // The swarm in its street. Rhythms, zigzags, placing and Hunt again have files of their own.
+import shading { vec2 }
 import ./helpers { Meddling, mean, meddle, run_for }
 import ./mind { Activity }
 
@@ -76,14 +77,14 @@ fn fingerprint(moths: [Moth]) -> u32 {
 test "where the grate is makes no difference to a moth until it has smelled it" {
   seed = each(u32(1), 2)
   var one = World.new(1.6, seed, moths: 300), other = World.new(1.6, seed, moths: 300)
-  other.sources[0].move_to(vec2(10, -8), other.view)
+  other.sources[0].move_to(vec2(10, -8))
   expect 50 < count_untouched(edit one, edit other, :violet) < 250
 }
 
 test "a rival makes no difference to a moth until it has smelled it" {
   rival = each(Scent.honeysuckle, Scent.jasmine)
   var one = World.new(1.6, 1, moths: 300), other = World.new(1.6, 1, moths: 300)
-  other.toggle_rival(rival)
+  other.toggle_rival(rival, covers: [])
   expect 50 < count_untouched(edit one, edit other, rival) < 280
 }
 
@@ -114,7 +115,7 @@ test "whatever a moth is doing, sources that it can't smell now make no differen
   set_time_limit(3m)
   var one = World.new(1.6, 1, moths: 200), other = World.new(1.6, 1, moths: 200)
   other.move_source(:violet, vec2(10, -8))
-  other.toggle_rival(:jasmine)
+  other.toggle_rival(:jasmine, covers: [])
   var compared = Set<Activity>()
   for _ in 0..70 * ticks_per_second {
     before = copy one.moths
@@ -199,13 +200,13 @@ test "after the breeze is turned, old moths surge and sweep by the new one, and 
 
 test "a rival feeds moths while it hangs, and is forgotten once it's taken down" {
   var world = World.new(1.6, 1, moths: 500)
-  world.toggle_rival(:honeysuckle)
+  world.toggle_rival(:honeysuckle, covers: [])
   run_for(edit world, 15)
   suitors = world.moths.filter(moth => moth.mind.search.trail == :honeysuckle)
   expect suitors.size > 20 and suitors.any(moth => moth.mind.activity == :drinking)
 
-  world.toggle_rival(:honeysuckle)
-  world.toggle_rival(:violet)
+  world.toggle_rival(:honeysuckle, covers: [])
+  world.toggle_rival(:violet, covers: [])
   run_for(edit world, 30)
   expect world.sources.map(source => source.scent) == [Scent.violet]
   expect world.moths.all(moth => moth.mind.search.trail != :honeysuckle)
@@ -303,7 +304,7 @@ test "with rivals, rhythms and a gust, every moth ends a minute with its recorde
   set_time_limit(3m)
   var world = World.new(1.6, 1, moths: 300)
   for (scent, chosen) in [(Scent.honeysuckle, Rhythm.pulsing), (Scent.jasmine, Rhythm.slow)] {
-    world.toggle_rival(scent)
+    world.toggle_rival(scent, covers: [])
     world.choose_rhythm(scent, chosen)
   }
 

@@ -82,7 +82,7 @@ test "the zigzags after a Slow jasmine are much wider than those after a Steady 
   set_time_limit(3m)
   var world = World.new(1.7777778, 1, moths: 600)
   world.choose_rhythm(:violet, :steady)
-  world.toggle_rival(:jasmine)
+  world.toggle_rival(:jasmine, covers: [])
   world.choose_rhythm(:jasmine, :slow)
   run_for(edit world, 60)
   var twin = copy world

@@ -19,12 +19,12 @@ fn rect_of(tab: BrowserTab, selector: Str) -> Rect {
 // Where the page's window would have the honeysuckle and the jasmine, if keys hung them in turn.
 fn hung_places(tab: BrowserTab, keys: [Str], lean: Int?) -> (Vec2, Vec2) {
   window = rect_of(tab, "canvas")
-  covered = overlay.parts.map(part => overlay.area_of(rect_of(tab, part), window))
+  covers = overlay.parts.map(part => overlay.cover_of(rect_of(tab, part), window))
   var twin = World.new(F32(window.width / window.height), 1, moths: 0)
   if lean is some(degrees) { twin.lean_breeze(F32(degrees).to_radians()) }
   for key in keys {
-    if key == "h" { twin.toggle_rival(:honeysuckle, covered: covered) }
-    if key == "j" { twin.toggle_rival(:jasmine, covered: covered) }
+    if key == "h" { twin.toggle_rival(:honeysuckle, covers) }
+    if key == "j" { twin.toggle_rival(:jasmine, covers) }
   }
 
   places = twin.rivals().sorted_by(rival => Int(rival.scent)).map(rival => rival.at)

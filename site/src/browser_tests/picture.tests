@@ -54,7 +54,7 @@ test "the grate and a basket glow as they breathe out, and no steam shows betwee
   for k, places in props { expect lit[k] * 2 > brightness_of(tab, places) * 3 }
 
   var twin = twin_so_far().0
-  twin.toggle_rival(:jasmine)
+  twin.toggle_rival(:jasmine, covers: [])
   twin.choose_rhythm(:jasmine, :slow)
   for _ in 0..143 { twin.tick() }
 
