@@ -95,9 +95,24 @@ pub fn place_to_hang(
   nearest_clear(rival, wanted, hidden + crowded, view) else wanted
 }
 
+// How the sources stood before the window began to change. A source's `home` says where it belongs,
+// and is enough to put it back. But a paused picture has to come back exactly, and it may have
+// caught a source away from home: gliding there, or still aside for a basket that has since moved.
+pub type Snapshot { sources: List<Source>, view: Camera2d }
+
+pub fn Snapshot.new(sources: [Source], view: Camera2d) -> Snapshot { Snapshot { sources, view } }
+
+pub fn Snapshot.seen_in(self, view: Camera2d) -> List<Source> {
+  if view == @view { @sources } else { fit(@sources, view) }
+}
+
+// Whether the window alone accounts for how the sources stand now. After a tick it never does, and
+// nor after a move or a choice, unless that has been undone.
+pub fn Snapshot.shows(self, sources: [Source], view: Camera2d) -> Bool { @seen_in(view) == sources }
+
 // Where each source is in a new window: at home, or as near to it as there's room for. None of them
 // glides there, since the street may be paused. `was` is how they stood in the old window.
-pub fn fit(was: [Source], view: Camera2d) -> List<Source> {
+fn fit(was: [Source], view: Camera2d) -> List<Source> {
   if was.all(source => is_at_home(source, view)) { return was }
   var sources: List<Source> = was
   for edit source in sources {

@@ -1,7 +1,7 @@
 // Everything that moves in the street. It's all on the CPU, and draw/picture.stet draws it.
 import shading { Camera2d, Vec2 }
 import ./air { Air }
-import ./arrangement { Cover, allowed_place }
+import ./arrangement { Cover, Snapshot, allowed_place }
 import ./dust { Dust }
 import ./mind { Senses }
 import ./moth { Moth }
@@ -19,10 +19,6 @@ const ticks_per_day = 24 * 60 * 60 * ticks_per_second
 // A pointer that's this near a source picks it up.
 const grab_distance: F32 = 7
 
-// A run of new windows, in which nothing else has happened to the sources. It began in `view`,
-// where they were as in `first`, and it has left them as in `latest`.
-data Detour { view: Camera2d, first: List<Source>, latest: List<Source> }
-
 // There's a plume for every scent, since one drifts on after its source has gone.
 pub type World {
   pub readonly view: Camera2d,
@@ -33,7 +29,7 @@ pub type World {
   pub readonly dust: Dust,
   pub readonly ticks: Int = 0,
   air: Air,
-  detour: Detour,
+  snapshot: Snapshot,
 }
   claim @plumes.size == Scent.all.size and every k, plume in @plumes { Int(plume.scent) == k }
   // The grate is always there, and no scent has two sources.
@@ -44,22 +40,23 @@ pub type World {
 // toward the far corner, and the steam has already had time to get there.
 pub fn World.new(aspect: F32, seed: u32, moths: Size = moth_count) -> World {
   view = street.view_for(aspect)
+  grate = Source.new(:violet, arrangement.start_of_grate(view))
   var world = World {
     view,
     wind: Wind.new(view, aspect.atan() * 1.02, seed),
-    sources: [Source.new(:violet, arrangement.start_of_grate(view))],
+    sources: [grate],
     plumes: Scent.all.map(scent => Plume.new(scent)),
     moths: List.filled_by(moths, k => Moth.new(seed *% 65_536 +% u32.wrap(k), view)),
     dust: Dust(),
     air: Air.new(view),
-    detour: Detour { view, first: [], latest: [] },
+    snapshot: Snapshot.new([grate], view),
   }
 
   for _ in 0..8 * ticks_per_second { world.blow() }
   world
 }
 
-// A paused picture comes back exactly, even if a source was gliding or had stepped aside in it.
+// The sources are placed from a snapshot, so one window after another leaves no mark on them.
 pub fn World.resize(edit self, aspect: F32) {
   claim identical(@moths, old @moths) and keeps_rhythms(old @sources, @sources, ticks: 0)
 
@@ -68,16 +65,12 @@ pub fn World.resize(edit self, aspect: F32) {
     identical(@sources[k], Source { ..was, at: @sources[k].at, goal: @sources[k].goal })
   }
 
-  if @sources != @detour.latest {
-    @detour = Detour { view: @view, first: @sources, latest: [] }
-  }
-
+  if not @snapshot.shows(@sources, @view) { @snapshot = Snapshot.new(@sources, @view) }
   @view = street.view_for(aspect)
   @wind.resize(@view, u32.wrap(@ticks))
   @air = Air.new(@view)
-  placed = if @view == @detour.view { @detour.first } else { arrangement.fit(@detour.first, @view) }
+  placed = @snapshot.seen_in(@view)
   for k, edit source in @sources { (source.at, source.goal) = (placed[k].at, placed[k].goal) }
-  @detour.latest = @sources
 }
 
 // Each source has the rhythm that it had, and is exactly this many ticks further through it.
