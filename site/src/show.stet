@@ -1,7 +1,7 @@
 // A world that's being played: it takes the viewer's orders, and ticks as time passes.
 import browser
 import shading { Vec2 }
-import ./draw/picture { Picture }
+import ./draw/picture { CanvasSize, Picture }
 import ./hand { Hand }
 import ./moth
 import ./overlay
@@ -45,13 +45,12 @@ pub type Show {
 }
 
 pub fn Show.new(canvas: HTMLCanvasElement) -> Show {
-  world = World.new(aspect_of(canvas), 1)
-  var show = Show { picture: Picture.new(canvas, world), world, hand: Hand() }
+  size = CanvasSize.of(canvas)
+  world = World.new(size.aspect(), 1)
+  var show = Show { picture: Picture.new(size, world), world, hand: Hand() }
   for _ in 0..head_start_ticks { show.tick() }
   show
 }
-
-fn aspect_of(canvas: HTMLCanvasElement) -> F32 { F32(canvas.width) / F32(max(canvas.height, 1)) }
 
 pub fn Show.obey(edit self, order: Order) {
   // No order but Hunt again changes a moth, its fuel or what it has learned.
@@ -93,24 +92,32 @@ pub fn Show.obey(edit self, order: Order) {
   }
 }
 
-// Starts a new picture, for a new GPU.
+// Starts a new picture, for a new GPU. The window may have changed shape while there was none.
 pub fn Show.repaint(edit self, canvas: HTMLCanvasElement) {
-  claim identical(@world, old @world)
+  claim stands_still(old self, self)
+  claim if @world.view == old @world.view { identical(@world, old @world) }
 
-  @picture = Picture.new(canvas, @world)
+  size = CanvasSize.of(canvas)
+  if street.view_for(size.aspect()) != @world.view { @world.resize(size.aspect()) }
+  @picture = Picture.new(size, @world)
 }
 
 // Takes on the canvas's shape. Call it before the frame's orders, which go by the window as it is.
 pub fn Show.fit(edit self, canvas: HTMLCanvasElement) {
-  // A new shape changes no moth, and moves neither the street's clock nor any rhythm.
-  claim identical(@world.moths, old @world.moths)
-  claim @world.ticks == old @world.ticks and identical(@ticks_due, old @ticks_due)
-  claim world.keeps_rhythms(old @world.sources, @world.sources, ticks: 0)
+  claim stands_still(old self, self)
 
-  // A new GPU's picture fits the canvas from the start, though the world may not.
-  if @picture.fits(canvas) and @world.view == street.view_for(aspect_of(canvas)) { return }
-  @world.resize(aspect_of(canvas))
-  @picture.resize(canvas, @world.view)
+  size = CanvasSize.of(canvas)
+  if @picture.fits(size) { return }
+  @world.resize(size.aspect())
+  @picture.resize(size, @world.view)
+}
+
+// No moth has changed, and neither the street's clock nor any rhythm has moved.
+spec fn stands_still(before: Show, after: Show) -> Bool {
+  identical(after.world.moths, before.world.moths)
+    and after.world.ticks == before.world.ticks
+    and identical(after.ticks_due, before.ticks_due)
+    and world.keeps_rhythms(before.world.sources, after.world.sources, ticks: 0)
 }
 
 // Moves on by this many seconds, and draws a frame.

@@ -1,7 +1,7 @@
 // Draws a World, from far to near.
 import browser
 import gpu
-import graphics { Frame, RenderPass, Sampler, Texture }
+import graphics { Extent, Frame, RenderPass, Sampler, Texture }
 import shading { Camera2d, black, gray, transparent }
 import ../spotlight { Spotlight }
 import ../street
@@ -20,6 +20,15 @@ import ./wisps
 
 const with_mipmaps = Sampler { repeats: false }
 
+pub data CanvasSize { width: Extent, height: Extent }
+
+// A texture can't be empty, so an empty canvas counts as one pixel.
+pub fn CanvasSize.of(canvas: HTMLCanvasElement) -> CanvasSize {
+  CanvasSize { width: max(canvas.width, 1), height: max(canvas.height, 1) }
+}
+
+pub fn CanvasSize.aspect(self) -> F32 { F32(@width) / F32(@height) }
+
 // What's kept on the GPU from frame to frame. `town` is as large as the canvas.
 pub type Picture {
   town: Texture,
@@ -29,19 +38,18 @@ pub type Picture {
   steam_ticks: Int = -1,
 }
 
-pub fn Picture.new(canvas: HTMLCanvasElement, world: World) -> Picture {
-  (width, height) = (max(canvas.width, 1), max(canvas.height, 1))
+pub fn Picture.new(size: CanvasSize, world: World) -> Picture {
   Picture {
-    town: paint_town(width, height, world.view),
-    exposure: Exposure.new(width, height, world.view),
+    town: paint_town(size, world.view),
+    exposure: Exposure.new(size.width, size.height, world.view),
     swarm: moths.sprites(world.moths),
   }
 }
 
 // The exposure keeps its old plate until the next tick, so a paused picture is never cropped or
 // blurred by the windows that it passes through.
-pub fn Picture.resize(edit self, canvas: HTMLCanvasElement, view: Camera2d) {
-  @town = paint_town(max(canvas.width, 1), max(canvas.height, 1), view)
+pub fn Picture.resize(edit self, size: CanvasSize, view: Camera2d) {
+  @town = paint_town(size, view)
 }
 
 // Call this after each of the world's ticks, so that the tracks have no gaps at any frame rate.
@@ -53,15 +61,15 @@ pub fn Picture.record(edit self, world: World) {
 
 pub fn Picture.clear_exposure(edit self) { @exposure.clear() }
 
-pub fn Picture.fits(self, canvas: HTMLCanvasElement) -> Bool {
-  @town.width == max(canvas.width, 1) and @town.height == max(canvas.height, 1)
+pub fn Picture.fits(self, size: CanvasSize) -> Bool {
+  @town.width == size.width and @town.height == size.height
 }
 
 // The buildings and lamps never move, so they're painted once, on a clear background.
-fn paint_town(width: graphics.Extent, height: graphics.Extent, view: Camera2d) -> Texture {
+fn paint_town(size: CanvasSize, view: Camera2d) -> Texture {
   graphics.create_texture_by_drawing(
-    width,
-    height,
+    size.width,
+    size.height,
     transparent,
     sampler: with_mipmaps,
     draw: (edit pass) => {
