@@ -3,13 +3,14 @@ import browser
 import shading { Vec2, vec2 }
 import extra/gestures
 import ./help
+import ./keyboard
 import ./readouts
 import ./rhythm_panel { RhythmPanel }
 import ./stage
 import ./toolbar { Toolbar }
 
 view Page() {
-  <main class="dark" on.keydown={help.hear(event)}>
+  <main class="dark" on.keydown={keyboard.hear(event)}>
     <Street/>
     <readouts.Title/>
     if stage.lacks_gpu {
