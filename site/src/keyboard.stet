@@ -2,18 +2,19 @@
 import shading { vec2 }
 import widgets/shortcuts { Command }
 import ./help
+import ./scent { Scent }
 import ./show { Order }
 import ./stage
 
-pub type Action = order(Order) | pause | help
+pub type Action = order(Order) | toggle_rival(Scent) | pause | help
 
 pub const commands: List<Command<Action>> = [
   Command { id: :order(:nudge_grate(vec2(-8, 0))), label: "Move the grate left", keys: "left" },
   Command { id: :order(:nudge_grate(vec2(8, 0))), label: "Move it right", keys: "right" },
   Command { id: :order(:nudge_grate(vec2(0, -4))), label: "Move it up", keys: "up" },
   Command { id: :order(:nudge_grate(vec2(0, 4))), label: "Move it down", keys: "down" },
-  Command { id: :order(:toggle_rival(:honeysuckle)), label: "Honeysuckle", keys: "h" },
-  Command { id: :order(:toggle_rival(:jasmine)), label: "Jasmine", keys: "j" },
+  Command { id: :toggle_rival(:honeysuckle), label: "Honeysuckle", keys: "h" },
+  Command { id: :toggle_rival(:jasmine), label: "Jasmine", keys: "j" },
   Command {
     id: :order(:nudge_basket(vec2(-8, 0))),
     label: "Move the newest basket left",
@@ -43,6 +44,7 @@ pub fn hear(key: KeyEvent) {
   if key.repeat and counts_once(chosen) { return }
   match chosen {
     :order(order) => stage.order(order)
+    :toggle_rival(rival) => stage.toggle_rival(rival)
     :pause => stage.toggle_pause()
     :help => help.open()
   }
@@ -51,6 +53,6 @@ pub fn hear(key: KeyEvent) {
 // If these keys could repeat, a switch would flicker, and a moth would never get away to hunt.
 fn counts_once(chosen: Action) -> Bool {
   chosen is :pause
-    | :order(:hunt_again)
-    | :order(:toggle_rival(_) | :toggle_spotlight | :next_grate_rhythm | :next_basket_rhythm)
+    | :toggle_rival(_)
+    | :order(:hunt_again | :toggle_spotlight | :next_grate_rhythm | :next_basket_rhythm)
 }

@@ -1,10 +1,10 @@
 // A world that's being played: it takes the viewer's orders, and ticks as time passes.
 import browser
 import shading { Vec2 }
+import ./arrangement { Cover }
 import ./draw/picture { CanvasSize, Picture }
 import ./hand { Hand }
 import ./moth
-import ./overlay
 import ./rhythm { Rhythm }
 import ./scent { Scent }
 import ./spotlight { Spotlight }
@@ -29,7 +29,7 @@ pub type Order =
   | next_grate_rhythm
   | next_basket_rhythm
   | gust
-  | toggle_rival(Scent)
+  | toggle_rival(Scent, covers: List<Cover>)
   | lean(degrees: Int)
   | toggle_spotlight
   | hunt_again
@@ -84,7 +84,7 @@ pub fn Show.obey(edit self, order: Order) {
     :next_grate_rhythm => @world.next_grate_rhythm()
     :next_basket_rhythm => @world.next_basket_rhythm()
     :gust => @world.gust()
-    :toggle_rival(scent) => @world.toggle_rival(scent, overlay.covers())
+    :toggle_rival(scent, covers) => @world.toggle_rival(scent, covers)
     :lean(degrees) => @world.lean_breeze(F32(degrees).to_radians())
     :toggle_spotlight => @spotlight = if @spotlight is none { Spotlight.new(@world) } else { none }
     :hunt_again => if edit @spotlight is some(spotlight) { spotlight.hunt_again(edit @world) }

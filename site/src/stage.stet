@@ -3,18 +3,24 @@ import browser
 import gpu
 import graphics
 import ./census { Census }
+import ./overlay
 import ./portrait { Portrait }
+import ./scent { Scent }
 import ./show { Order, Show }
 
 // The GPUs that the browser hands out are numbered, so that a new one can be told from the last.
 type Gpu = unknown | missing | ready(number: Int)
+
+// What's waiting for the next frame. A rival's order isn't complete until then, since it says where
+// the words and controls are, and the window may yet change.
+type Request = order(Order) | toggle_rival(Scent)
 
 // Figures that changed on every frame couldn't be read.
 const census_milliseconds = 240.0
 
 var screen: HTMLCanvasElement? = none
 var gpu_state = Gpu.unknown
-var orders: List<Order> = []
+var requests: List<Request> = []
 
 // Someone who has asked for less motion gets a still picture, until they touch it.
 pub var is_paused = Window.matches_media("(prefers-reduced-motion: reduce)")
@@ -26,16 +32,27 @@ pub fn use_canvas(canvas: HTMLCanvasElement) { @screen = canvas }
 
 pub fn toggle_pause() { @is_paused = not @is_paused }
 
-// The show obeys at its next frame. An order that takes time to show also ends a pause.
-pub fn order(order: Order) {
-  if takes_time_to_show(order) { @is_paused = false }
-  if @gpu_state is :ready(_) { @orders.push(order) }
+pub fn order(order: Order) { ask(:order(order)) }
+
+pub fn toggle_rival(rival: Scent) { ask(:toggle_rival(rival)) }
+
+// The show obeys at its next frame. A request that takes time to show also ends a pause.
+fn ask(request: Request) {
+  if takes_time_to_show(request) { @is_paused = false }
+  if @gpu_state is :ready(_) { @requests.push(request) }
 }
 
-fn takes_time_to_show(order: Order) -> Bool {
-  match order {
-    :release | :new_exposure => false
-    :hunt_again => @latest_portrait is some(moth) and moth.can_hunt_again
+fn order_for(request: Request) -> Order {
+  match request {
+    :order(order) => order
+    :toggle_rival(rival) => :toggle_rival(rival, overlay.covers())
+  }
+}
+
+fn takes_time_to_show(request: Request) -> Bool {
+  match request {
+    :order(:release | :new_exposure) => false
+    :order(:hunt_again) => @latest_portrait is some(moth) and moth.can_hunt_again
     else => true
   }
 }
@@ -66,8 +83,8 @@ task play {
     now = await next_frame(canvas)
     if replace(edit last_gpu, @gpu_state) != @gpu_state { show.repaint(canvas) }
     show.fit(canvas)
-    given = replace(edit @orders, [])
-    for next in given { show.obey(next) }
+    given = replace(edit @requests, [])
+    for request in given { show.obey(order_for(request)) }
 
     seconds = (now - replace(edit last_frame, now)) / 1000.0
     show.play(canvas, if @is_paused { 0.0 } else { seconds })

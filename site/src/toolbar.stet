@@ -13,7 +13,7 @@ pub view Toolbar(census: Census) {
         class="ghost rival scent-{rival.name}"
         aria-pressed={census.has(rival)}
         data-tip={if census.has(rival) { "Take this rival down" } else { "Hang a rival scent" }}
-        on.click={stage.order(:toggle_rival(rival))}
+        on.click={stage.toggle_rival(rival)}
       >
         <Icon name={icons.flower}/>
         <span>{rival.label}</span>
