@@ -27,8 +27,8 @@ test "each chart has the gaps that its own followers expect of its own scent" {
   for entry in following {
     var gaps = List<Gap>()
     for moth in world.moths {
-      hunt = moth.mind.search
-      if hunt.trail == entry.scent { gaps.push(hunt.usual_gaps[Int(entry.scent)]) }
+      search = moth.mind.search
+      if search.trail == entry.scent { gaps.push(search.usual_gaps[Int(entry.scent)]) }
     }
 
     expect gaps.size > 10 and entry.moths == gaps.size and entry.chart == chart.of(gaps)

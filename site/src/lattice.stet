@@ -8,12 +8,12 @@ pub type Count = Int where 2 <= it <= 4096
 pub type Lattice { origin: Vec2, spacing: F32, columns: Count, rows: Count }
 
 pub fn Lattice.new(view: Camera2d, spacing: F32) -> Lattice {
-  air = street.air_around(view)
+  bounds = street.bounds_around(view)
   Lattice {
-    origin: air.top_left,
+    origin: bounds.top_left,
     spacing,
-    columns: (air.size.x / spacing + 2).to_int_clamped(2, 4096),
-    rows: (air.size.y / spacing + 2).to_int_clamped(2, 4096),
+    columns: (bounds.size.x / spacing + 2).to_int_clamped(2, 4096),
+    rows: (bounds.size.y / spacing + 2).to_int_clamped(2, 4096),
   }
 }
 
@@ -70,7 +70,7 @@ test "two places have the same nearest point only if they're in the same square"
   for x in -90..=90 {
     for y in -110..=10 {
       at = vec2(F32(x), F32(y))
-      index = lattice.nearest(at) else panic("the lattice covers the air")
+      index = lattice.nearest(at) else panic("the lattice covers the bounds")
       expect not seen.has(index)
       expect lattice.nearest(at + 0.49) == index and lattice.nearest(at - 0.49) == index
       seen.add(index)

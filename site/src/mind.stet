@@ -101,7 +101,7 @@ pub fn Mind.tick(edit self, senses: Senses) {
   claim if @activity == :sipping and old @activity != :sipping { senses.is_on_ground }
 
   match @activity {
-    :searching => @hunt(senses)
+    :searching => @keep_searching(senses)
     :drinking => @drink(senses.nectar)
     :sated => @drift()
     :spent => if senses.is_on_ground { @activity = :sipping }
@@ -139,7 +139,7 @@ pub fn Mind.hunt_again(edit self) {
   @search.give_up()
 }
 
-fn Mind.hunt(edit self, senses: Senses) {
+fn Mind.keep_searching(edit self, senses: Senses) {
   require @activity == :searching
 
   if not @tank.burn(search_cost) {

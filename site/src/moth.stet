@@ -39,7 +39,7 @@ pub fn Moth.new(seed: u32, view: Camera2d) -> Moth {
     first_meal: dice.between(900, 2600).to_int_clamped(0, fuel.capacity),
     appetite: dice.between(1500, 2300).to_int_clamped(0, fuel.capacity),
   )
-  at = street.place_at(street.air_around(view), dice.uv())
+  at = street.place_at(street.bounds_around(view), dice.uv())
   Moth { mind, at, threshold: dice.between(0.5, 2.5), whim: dice.between(0, 6.3), dice }
 }
 
@@ -121,21 +121,21 @@ fn Moth.search_velocity(self) -> Vec2 {
   sideways * sweep_speed + upwind * (8 - F32(search.sweeps) * 1.6)
 }
 
-// A moth that leaves the air by one edge comes back by the opposite one, with no trail to follow.
-pub fn Moth.stay_in(edit self, air: Camera2d) {
+// A moth that leaves by one edge comes back by the opposite one, with no trail to follow.
+pub fn Moth.stay_in(edit self, bounds: Camera2d) {
   claim @mind == old @mind or (@mind.search.trail is none and @mind.tank == old @mind.tank)
   claim @mind.search.usual_gaps == old @mind.search.usual_gaps
   claim identical(self, Moth { ..old self, at: @at, mind: @mind })
 
   // It's left alone until it does leave.
-  spec from_corner = old @at - air.top_left
-  claim if 0 <= from_corner.x <= air.size.x and 0 <= from_corner.y <= air.size.y {
+  spec from_corner = old @at - bounds.top_left
+  claim if 0 <= from_corner.x <= bounds.size.x and 0 <= from_corner.y <= bounds.size.y {
     identical(self, old self)
   }
 
-  inside = @at - air.top_left
-  if 0 <= inside.x <= air.size.x and 0 <= inside.y <= air.size.y { return }
-  @at = air.top_left + vec2(modulo(inside.x, air.size.x), modulo(inside.y, air.size.y))
+  inside = @at - bounds.top_left
+  if 0 <= inside.x <= bounds.size.x and 0 <= inside.y <= bounds.size.y { return }
+  @at = bounds.top_left + vec2(modulo(inside.x, bounds.size.x), modulo(inside.y, bounds.size.y))
   @mind.lose_trail()
 }
 

@@ -145,6 +145,6 @@ test "a moth that leaves by one edge comes back by the other, without its trail"
     (vec2(20, 11), vec2(20, -109)),
   )
   moth.at = outside
-  moth.stay_in(street.air_around(view))
+  moth.stay_in(street.bounds_around(view))
   expect moth.at == inside and moth.mind.search.trail is none
 }

@@ -24,7 +24,7 @@ test "steam rises downwind of its source, in lengths with gaps between them" {
 test "a plume stops growing, and is gone soon after its source is" {
   var plume = Plume.new(:violet)
   steam_for(edit plume, 30, true)
-  expect 419 <= plume.puffs.size / thread_count <= 421
+  expect 419 <= plume.puffs.size / strand_count <= 421
   steam_for(edit plume, 15, false)
   expect plume.puffs.is_empty()
 }
@@ -39,8 +39,8 @@ test "a breath tapers at both ends, and is drawn out along the wind" {
   }
 
   // In still air, this is where each row would be after three seconds.
-  rows = plume.puffs.chunks(thread_count).map(row => row.map(puff => puff.at + puff.stray * 3))
-  widths = rows.map(row => (row[0] - row[thread_count - 1]).length())
+  rows = plume.puffs.chunks(strand_count).map(row => row.map(puff => puff.at + puff.stray * 3))
+  widths = rows.map(row => (row[0] - row[strand_count - 1]).length())
   expect widths[0] < widths[7] * 0.6 and widths[14] < widths[7] * 0.6
   expect rows[0][6].y < rows[14][6].y - 1.5
 }

@@ -8,7 +8,7 @@ import ./world { World, just_before_midnight, clear_violet_steam, senses_at }
 // Whether the source gave off any steam in the latest tick.
 fn has_breathed(world: World, scent: Scent) -> Bool {
   puffs = world.plumes[Int(scent)].puffs
-  puffs[puffs.size - plume.thread_count..].any(puff => puff.strength() > 0)
+  puffs[puffs.size - plume.strand_count..].any(puff => puff.strength() > 0)
 }
 
 fn breathing_for(edit world: World, scent: Scent, ticks: Int) -> List<Bool> {

@@ -20,8 +20,8 @@ pub fn view_for(aspect: F32) -> Camera2d {
   Camera2d { top_left: vec2(-size.x / 2, -size.y), size }
 }
 
-// The air reaches a little past the window, so that things come and go out of sight.
-pub fn air_around(view: Camera2d) -> Camera2d {
+// The bounds of all that moves are a little past the window, so things come and go out of sight.
+pub fn bounds_around(view: Camera2d) -> Camera2d {
   Camera2d { top_left: view.top_left - 10, size: view.size + 20 }
 }
 

@@ -10,7 +10,7 @@ const breeze_speed: F32 = 10.5
 // The breeze never leans further than this from straight up, in radians.
 pub const most_lean: F32 = 1.25
 
-// There's an eddy of the street's own for each this much of the air's area.
+// There's an eddy of the street's own for each this much of the street's area.
 const area_per_eddy: F32 = 190
 const most_stirred_eddies = 60
 
@@ -24,7 +24,7 @@ pub type Wind {
   pub readonly breeze: Vec2,
   eddies: List<Eddy>,
   stirred: List<Eddy> = [],
-  air: Camera2d,
+  bounds: Camera2d,
   lattice: Lattice,
   across: List<F32>,
   down: List<F32>,
@@ -35,10 +35,10 @@ pub type Wind {
 
 pub fn Wind.new(view: Camera2d, wanted_lean: F32, seed: u32) -> Wind {
   lean = clamp(wanted_lean, -most_lean, most_lean)
-  (air, lattice) = (street.air_around(view), Lattice.new(view, 2))
+  (bounds, lattice) = (street.bounds_around(view), Lattice.new(view, 2))
   var dice = Dice.new(seed), eddies = List<Eddy>()
-  for _ in 0..(air.size.x * air.size.y / area_per_eddy).to_int_clamped(0, 999) {
-    eddy = Eddy.random(air, edit dice)
+  for _ in 0..(bounds.size.x * bounds.size.y / area_per_eddy).to_int_clamped(0, 999) {
+    eddy = Eddy.random(bounds, edit dice)
     eddies.push(Eddy { ..eddy, age: dice.between(0, eddy.life) })
   }
 
@@ -46,28 +46,28 @@ pub fn Wind.new(view: Camera2d, wanted_lean: F32, seed: u32) -> Wind {
     lean,
     breeze: breeze_at(lean),
     eddies,
-    air,
+    bounds,
     lattice,
     across: lattice.zeros(),
     down: lattice.zeros(),
     dice,
   }
 
-  wind.chart()
+  wind.fill_lattice()
   wind
 }
 
 // The street gets new eddies to suit its size, but all that the viewer did to the wind lasts.
 pub fn Wind.resize(edit self, view: Camera2d, seed: u32) {
   self = Wind { ..Wind.new(view, @lean, seed), breeze: @breeze, stirred: @stirred }
-  @chart()
+  @fill_lattice()
 }
 
 // Most eddies are small. They curl the steam, and the few large ones make the whole plume snake.
-fn Eddy.random(air: Camera2d, edit dice: Dice) -> Eddy {
+fn Eddy.random(bounds: Camera2d, edit dice: Dice) -> Eddy {
   radius = 6 + dice.between(0, 1).powi(4) * 24
   Eddy {
-    at: street.place_at(air, dice.uv()),
+    at: street.place_at(bounds, dice.uv()),
     radius,
     spin: dice.between(1.8, 3.8) * (if dice.chance(0.5) { 1 } else { -1 }),
     life: dice.between(3, 6),
@@ -98,11 +98,11 @@ pub fn Wind.tick(edit self, time: F32) {
   @breeze = @breeze.mix(breeze_at(@lean + waver), tick_seconds)
   for k in 0..@eddies.size {
     moved = @carry(@eddies[k])
-    @eddies[k] = if moved.age < moved.life { moved } else { Eddy.random(@air, edit @dice) }
+    @eddies[k] = if moved.age < moved.life { moved } else { Eddy.random(@bounds, edit @dice) }
   }
 
   @stirred = @stirred.map(eddy => @carry(eddy)).filter(eddy => eddy.age < eddy.life)
-  @chart()
+  @fill_lattice()
 }
 
 fn Wind.carry(self, eddy: Eddy) -> Eddy {
@@ -110,7 +110,7 @@ fn Wind.carry(self, eddy: Eddy) -> Eddy {
 }
 
 // Adds up the breeze and the eddies at each point of the lattice.
-fn Wind.chart(edit self) {
+fn Wind.fill_lattice(edit self) {
   @across.fill(@breeze.x)
   @down.fill(@breeze.y)
   for eddy in @eddies + @stirred {

@@ -233,7 +233,7 @@ pub fn World.tick(edit self) {
 
   @blow()
   @air.gather(@plumes, @sources)
-  bounds = street.air_around(@view)
+  bounds = street.bounds_around(@view)
   for edit moth in @moths {
     moth.tick(@air.senses_at(moth.at, moth.threshold), @wind.at(moth.at))
     moth.stay_in(bounds)
@@ -254,7 +254,7 @@ spec fn World.senses_of(self, moth: Moth) -> Senses { @air.senses_at(moth.at, mo
 fn flown(moth: Moth, senses: Senses, wind: Vec2, view: Camera2d) -> Moth? {
   var after = moth
   after.tick(senses, wind)
-  after.stay_in(street.air_around(view))
+  after.stay_in(street.bounds_around(view))
   after
 }
 

@@ -51,9 +51,9 @@ fn smells_nothing(moth: Moth, world: World) -> Bool {
   world.air.senses_at(moth.at, moth.threshold).whiff is none
 }
 
-// How many times the middle thread of the steam thickens from a gap into a wisp.
+// How many times the middle strand of the steam thickens from a gap into a wisp.
 fn breaths_in(steam: Plume) -> Int {
-  is_thick = steam.puffs.chunks(plume.thread_count).map(row => row[6].breath > 0.5)
+  is_thick = steam.puffs.chunks(plume.strand_count).map(row => row[6].thickness > 0.5)
   List
     .filled_by(is_thick.size - 1, k => is_thick[k + 1] and not is_thick[k])
     .count(begins => begins)
@@ -133,7 +133,7 @@ test "whatever a moth is doing, sources that it can't smell now make no differen
   expect Activity.all.all(activity => compared.has(activity))
 }
 
-test "whatever the viewer does, the moths stay in the air and keep their rules" (
+test "whatever the viewer does, the moths stay in bounds and keep their rules" (
   steps: List<Meddling>,
 ) {
   set_time_limit(3m)
@@ -143,7 +143,7 @@ test "whatever the viewer does, the moths stay in the air and keep their rules" 
     meddle(edit world, meddling)
     expect world.moths == before
     world.tick()
-    bounds = street.air_around(world.view)
+    bounds = street.bounds_around(world.view)
     for k, moth in world.moths {
       expect (street.uv_of(bounds, moth.at) - 0.5).max_abs_component() <= 0.5001
       (whiff, search) = (world.air.senses_at(before[k].at, moth.threshold).whiff, moth.mind.search)

@@ -11,19 +11,19 @@ import ./shapes
 const silk = rgb(0.75, 0.75, 0.9)
 const ring_radius: F32 = 2.3
 
-data Stitch { from: Vec2, to: Vec2, radius: F32, color: Rgb, alpha: F32 }
+data Segment { from: Vec2, to: Vec2, radius: F32, color: Rgb, alpha: F32 }
 
 pub fn draw(edit pass: RenderPass, track: [Mark], lag: F32) {
   if track.size < 2 { return }
-  var stitches = List.filled_by(track.size - 1, k => stitch(track, k))
+  var segments = List.filled_by(track.size - 1, k => segment(track, k))
 
-  // The last stitch is still being sewn.
-  edit newest = stitches[track.size - 2]
+  // The last segment only goes as far as the moth has got.
+  edit newest = segments[track.size - 2]
   moth_at = newest.to.mix(newest.from, lag / tick_seconds)
   newest.to = moth_at
 
   pass.draw_quads(
-    gpu.Buffer.of(stitches),
+    gpu.Buffer.of(segments),
     :max,
     piece => Quad.stroke(piece.from, piece.to + 1e-3, piece.radius),
     (pixel, piece) => {
@@ -44,11 +44,11 @@ pub fn draw(edit pass: RenderPass, track: [Mark], lag: F32) {
   )
 }
 
-fn stitch(track: [Mark], k: Int) -> Stitch {
+fn segment(track: [Mark], k: Int) -> Segment {
   (from, to) = (track[k], track[k + 1])
   alpha = smoothstep(F32(longest_track), F32(longest_track) / 2, F32(track.size - k))
   if to.whiff is some(scent) and from.whiff != scent {
-    return Stitch {
+    return Segment {
       from: from.at,
       to: to.at,
       radius: 0.45,
@@ -57,5 +57,5 @@ fn stitch(track: [Mark], k: Int) -> Stitch {
     }
   }
 
-  Stitch { from: from.at, to: to.at, radius: 0.22, color: silk, alpha }
+  Segment { from: from.at, to: to.at, radius: 0.22, color: silk, alpha }
 }
