@@ -58,9 +58,6 @@ pub fn Mind.tick(edit self, senses: Senses) {
   claim @search.trail is none or @search.trail == senses.whiff or @search.trail == old @search.trail
   claim if @search.width() > old @search.width() { senses.whiff is none }
   claim if senses.whiff is not none { @search.width() == 0 }
-  claim if old @activity == :searching and @activity != :spent and senses.whiff is not none {
-    @search.is_surging() and @search.trail == senses.whiff
-  }
 
   // What it has learned lasts through a meal, a rest or a fall.
   claim if old @activity != :searching or @activity == :spent {

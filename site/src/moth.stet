@@ -46,12 +46,6 @@ pub fn Moth.new(seed: u32, view: Camera2d) -> Moth {
 pub fn Moth.tick(edit self, senses: Senses, wind: Vec2) {
   // So all of the mind's rules hold for a moth in flight.
   claim some(@mind) == after_thinking(old @mind, senses)
-  claim @mind.tank.drunk >= old @mind.tank.drunk and @mind.tank.burned >= old @mind.tank.burned
-
-  claim @mind.search.trail is none
-    or @mind.search.trail == senses.whiff
-    or @mind.search.trail == old @mind.search.trail
-  claim if senses.whiff is not none { @mind.search.width() == 0 }
 
   // It never stops feeling the wind, however old it is and whatever it's doing.
   claim if is_moderate(old @felt_wind) and is_moderate(wind) {

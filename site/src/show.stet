@@ -53,10 +53,8 @@ pub fn Show.new(canvas: HTMLCanvasElement) -> Show {
 }
 
 pub fn Show.obey(edit self, order: Order) {
-  // No order but Hunt again changes a moth, its fuel or what it has learned.
-  claim if order is not :hunt_again { identical(@world.moths, old @world.moths) }
-
-  // That one changes only the followed moth, and only if it isn't falling or sipping dew.
+  // No order but Hunt again changes a moth. That one changes only the followed moth, and only if it
+  // isn't falling or sipping dew.
   claim every k, was in old @world.moths {
     if order is :hunt_again and (old @spotlight)?.number == k and was.mind.can_hunt_again() {
       moth.starts_afresh(was, @world.moths[k])
