@@ -50,12 +50,20 @@ pub fn Mind.tick(edit self, senses: Senses) {
   spec was_flying = old @activity is :searching | :sated
   spec is_at_source = old @activity == :drinking and senses.nectar == old @search.trail
 
-  // The search's rules hold for the whole moth.
+  // While it searches, all of Search.sense's claims hold for the whole moth.
   claim if old @activity == :searching and @activity != :spent {
     @search == after_sensing(old @search, senses.whiff)
   }
 
+  // It never steers by a source that it hasn't smelled, or lands on one. Search.sense claims the
+  // first of these too, but here it also covers a moth that's drinking, drifting or falling.
   claim @search.trail is none or @search.trail == senses.whiff or @search.trail == old @search.trail
+  claim if @activity == :drinking and old @activity != :drinking {
+    senses.whiff is not none and senses.nectar == senses.whiff
+  }
+
+  // Its sweeps widen only while the scent is missing, and a whiff ends the sweep. These likewise
+  // say of every activity what Search.sense says of a search.
   claim if @search.width() > old @search.width() { senses.whiff is none }
   claim if senses.whiff is not none { @search.width() == 0 }
 
@@ -67,26 +75,15 @@ pub fn Mind.tick(edit self, senses: Senses) {
   // Flying always burns fuel, and nothing else does. Fuel only comes from a source or the street.
   claim (@tank.burned > old @tank.burned) == (was_flying and @activity != :spent)
   claim @tank.burned >= old @tank.burned and @tank.drunk >= old @tank.drunk
-  claim if was_flying and old @tank.carried >= drift_cost { @activity != :spent }
   claim if @tank.drunk != old @tank.drunk { is_at_source or old @activity == :sipping }
-  claim if is_at_source and not old @tank.is_full() { @tank.drunk > old @tank.drunk }
 
-  // A moth that runs dry isn't lost for good, and one that can't smell a source never lands on it.
-  claim if old @activity == :spent and senses.is_on_ground { @activity == :sipping }
-  claim if old @activity == :sipping {
-    @tank.carried > old @tank.carried or @activity == :searching
-  }
-
-  claim if @activity == :drinking and old @activity != :drinking {
-    senses.whiff is not none and senses.nectar == senses.whiff
-  }
-
-  // It lands on any source that it smells and tastes, and stays until it's full. Then it drifts
-  // until it's hungry. It only finds dew on the ground.
+  // It lands on any source that it smells and tastes, and drinks until it's full. Then it drifts
+  // until it's hungry.
   claim if old @activity == :searching and @activity != :spent {
     (@activity == :drinking) == (senses.whiff is not none and senses.nectar == senses.whiff)
   }
 
+  claim if is_at_source and not old @tank.is_full() { @tank.drunk > old @tank.drunk }
   claim if is_at_source {
     @activity == (if @tank.is_full() { :sated } else { :drinking })
   }
@@ -95,7 +92,13 @@ pub fn Mind.tick(edit self, senses: Senses) {
     @activity == (if @tank.carried <= old @appetite { :searching } else { :sated })
   }
 
+  // It only falls if it runs dry. It finds dew on the ground and nowhere else, so it isn't lost.
+  claim if was_flying and old @tank.carried >= drift_cost { @activity != :spent }
+  claim if old @activity == :spent and senses.is_on_ground { @activity == :sipping }
   claim if @activity == :sipping and old @activity != :sipping { senses.is_on_ground }
+  claim if old @activity == :sipping {
+    @tank.carried > old @tank.carried or @activity == :searching
+  }
 
   match @activity {
     :searching => @keep_searching(senses)
@@ -106,6 +109,7 @@ pub fn Mind.tick(edit self, senses: Senses) {
   }
 }
 
+// A claim can't edit a value, so it names the result of a step by taking the step on a copy.
 spec fn after_sensing(search: Search, whiff: Scent?) -> Search {
   var after = search
   after.sense(whiff)

@@ -44,8 +44,8 @@ pub fn Moth.new(seed: u32, view: Camera2d) -> Moth {
 }
 
 pub fn Moth.tick(edit self, senses: Senses, wind: Vec2) {
-  // So all of the mind's rules hold for a moth in flight.
-  claim some(@mind) == after_thinking(old @mind, senses)
+  // All of Mind.tick's claims hold for a moth in flight.
+  claim @mind == after_thinking(old @mind, senses)
 
   // It never stops feeling the wind, however old it is and whatever it's doing.
   claim if is_moderate(old @felt_wind) and is_moderate(wind) {
@@ -67,8 +67,7 @@ pub fn Moth.tick(edit self, senses: Senses, wind: Vec2) {
   @at += @velocity * tick_seconds
 }
 
-// Only a claim calls this. To a proof, it's none if it doesn't return.
-fn after_thinking(mind: Mind, senses: Senses) -> Mind? {
+spec fn after_thinking(mind: Mind, senses: Senses) -> Mind {
   var after = mind
   after.tick(senses)
   after

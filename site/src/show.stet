@@ -120,7 +120,7 @@ spec fn stands_still(before: Show, after: Show) -> Bool {
 
 // Moves on by this many seconds, and draws a frame.
 pub fn Show.play(edit self, canvas: HTMLCanvasElement, seconds: F64) {
-  // Only a tick changes a moth.
+  // Only a tick changes a moth, and the account of its fuel carries on.
   claim @world.ticks >= old @world.ticks
   claim if @world.ticks == old @world.ticks { identical(@world.moths, old @world.moths) }
   claim world.carries_on(old @world.moths, @world.moths)

@@ -202,8 +202,8 @@ fn World.start_of_hunt(self) -> Vec2 {
 pub fn World.time(self) -> F32 { F32(@ticks % ticks_per_day) * tick_seconds }
 
 pub fn World.tick(edit self) {
-  // Whatever a moth is doing, all that reaches it is what it senses, and the wind where it is.
-  claim carries_on(old @moths, @moths)
+  // A moth never steers by a source that it hasn't smelled. Whatever it's doing, all that reaches
+  // it is what it senses, and the wind where it is.
   claim every k, moth in old @moths {
     identical(some(@moths[k]), flown(moth, @senses_of(moth), @wind.at(moth.at), @view))
   }
@@ -216,6 +216,13 @@ pub fn World.tick(edit self) {
     }
   }
 
+  // And no source can tell on itself through the wind, or by moving the edges of the street.
+  claim @ticks == old @ticks + 1 and identical(@view, old @view)
+  claim identical(@wind, blown(old @wind, @time()))
+
+  // The account of fuel carries on, for every moth.
+  claim carries_on(old @moths, @moths)
+
   // What a moth expects of a scent only changes if it was following that scent, and had lost it.
   claim every k, moth in old @moths {
     every scent: Scent {
@@ -223,10 +230,6 @@ pub fn World.tick(edit self) {
         or (moth.mind.search.trail == scent and moth.mind.search.whiff() is none)
     }
   }
-
-  // No source can tell on itself through the wind, or by moving the edges of the street.
-  claim @ticks == old @ticks + 1 and identical(@view, old @view)
-  claim identical(some(@wind), blown(old @wind, @time()))
 
   // No rhythm ever slips against the street's clock, whether it's the grate's or a basket's.
   claim keeps_rhythms(old @sources, @sources, ticks: 1)
@@ -250,7 +253,10 @@ pub spec fn carries_on(before: [Moth], after: [Moth]) -> Bool {
 
 spec fn World.senses_of(self, moth: Moth) -> Senses { @air.senses_at(moth.at, moth.threshold) }
 
-// Only claims call this and `blown`. To a proof, each is none if it doesn't return.
+// Only a claim calls this, and it never really gives none. A proof knows nothing of a call that may
+// not return. It will suppose that the one call in `blown` does, but not that these two do for
+// every moth, so this can't be a spec fn. An optional result lets it count such a call as giving
+// none.
 fn flown(moth: Moth, senses: Senses, wind: Vec2, view: Camera2d) -> Moth? {
   var after = moth
   after.tick(senses, wind)
@@ -258,7 +264,7 @@ fn flown(moth: Moth, senses: Senses, wind: Vec2, view: Camera2d) -> Moth? {
   after
 }
 
-fn blown(wind: Wind, time: F32) -> Wind? {
+spec fn blown(wind: Wind, time: F32) -> Wind {
   var after = wind
   after.tick(time)
   after
@@ -267,7 +273,7 @@ fn blown(wind: Wind, time: F32) -> Wind? {
 // Moves the wind, the sources and their steam. The moths have no effect on any of them.
 fn World.blow(edit self) {
   claim identical(@moths, old @moths) and identical(@view, old @view)
-  claim @ticks == old @ticks + 1 and identical(some(@wind), blown(old @wind, @time()))
+  claim @ticks == old @ticks + 1 and identical(@wind, blown(old @wind, @time()))
   claim keeps_rhythms(old @sources, @sources, ticks: 1)
 
   @ticks += 1
