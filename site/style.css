@@ -7,7 +7,12 @@
   --ink: #e9e2fa;
   --faint-ink: #a9a5c4;
   --glass: rgb(10 10 24 / 0.72);
-  --edge: 1.5rem;
+
+  /* What the words take up, as measured. test/layout.py fails if one is too small. */
+  --tally-height: 8.5rem; /* Six lines, for three scents and the fuel, with their padding. */
+  --charts-height: calc(2.25rem + 3 * 4.75rem); /* The heading and padding, and three sources. */
+  --unfold-height: 2.75rem; /* The Rhythms button, on a touch screen. */
+  --card-height: 10rem; /* A moth's name and button, activity, whiffs, gaps and fuel, with padding. */
 }
 
 /* Everything is measured in rems, the breaks too, so larger text is laid out as a smaller window
@@ -30,7 +35,7 @@ main > header, .figures, .card-room, .notice {
   text-shadow: 0 0 6px #05060f;
 }
 
-main > header { top: var(--edge); left: var(--edge); max-width: 17rem; }
+main > header { top: var(--edge); left: var(--edge); max-width: var(--header-width); }
 h1 { margin: 0; font-size: 1.9rem; font-style: italic; font-weight: 400; color: var(--ink); }
 header p { margin: 0.3rem 0 0; font-size: 0.85rem; color: var(--faint-ink); }
 .notice { inset: 45% 0 auto; text-align: center; }
@@ -43,11 +48,21 @@ aside div { display: flex; justify-content: space-between; gap: 0.5rem; white-sp
 aside dt, aside dd { margin: 0; font: inherit; color: var(--scent, var(--faint-ink)); }
 aside dd { font-variant-numeric: tabular-nums; }
 
-/* These two are always as large as all that they may come to hold. No basket is hung behind them. */
-.figures { inset: auto 1rem 1rem auto; width: 15.5rem; min-height: 25.5rem; }
-.card-room { left: var(--edge); top: 8.5rem; min-height: 10rem; }
+/* These two rooms are always as large as all that they may come to hold, and no basket is hung
+   behind them. The figures are the tally, a gap, and the charts or else the button that unfolds them. */
+.figures {
+  --figures-gap: 0.5rem;
+  inset: var(--figures-inset);
+  display: flex;
+  flex-direction: var(--figures-direction);
+  align-items: end;
+  gap: var(--figures-gap);
+  width: var(--figures-width);
+  min-height: calc(var(--tally-height) + var(--figures-gap) + var(--rhythms-height));
+}
 
-.figures { display: flex; flex-direction: column-reverse; align-items: end; gap: 0.5rem; }
+.card-room { top: var(--card-top); left: var(--edge); min-height: var(--card-height); }
+
 .moth h2 { margin: 0; font-size: 1rem; font-style: italic; font-weight: 400; }
 .moth button { min-height: 2rem; margin: -0.25rem -0.45rem -0.1rem 0; padding: 0 0.6rem; border: 1px solid rgb(201 164 255 / 0.4); border-radius: 2rem; font-size: 0.72rem; color: var(--ink); pointer-events: auto; }
 .moth p { margin: 0; }
@@ -60,6 +75,7 @@ aside dd { font-variant-numeric: tabular-nums; }
 .moth dl + dl { margin-top: 0.15rem; }
 
 .rhythms { width: 15.5rem; }
+.figures > .rhythms { display: var(--charts-display); }
 .rhythms h2 { margin: 0; font: inherit; font-size: 0.72rem; color: var(--faint-ink); }
 .source { display: grid; grid-template-columns: 1fr 7.5rem; margin-top: 0.5rem; color: var(--scent); }
 .source h3, .source p, .source figure { margin: 0; font: inherit; color: inherit; }
@@ -71,10 +87,10 @@ aside dd { font-variant-numeric: tabular-nums; }
 .choices { grid-column: span 2; display: flex; margin: 0.1rem -0.3rem 0; pointer-events: auto; }
 .choices button { flex: 1; min-height: 1.6rem; padding: 0; border-radius: 2rem; font-size: 0.72rem; color: var(--faint-ink); }
 .choices [aria-pressed="true"] { color: var(--ink); background: color-mix(in srgb, var(--scent) 24%, transparent); }
-.unfold { display: none; border: 1px solid rgb(201 164 255 / 0.16); border-radius: 2rem; font-size: 0.78rem; color: var(--ink); background: var(--glass); pointer-events: auto; }
+.unfold { display: var(--unfold-display); border: 1px solid rgb(201 164 255 / 0.16); border-radius: 2rem; font-size: 0.78rem; color: var(--ink); background: var(--glass); pointer-events: auto; }
 
 /* It opens over the words at the top, since under its button it would hide the street, or scroll. */
-.unfolded { display: none; inset: 0.5rem 0.5rem auto auto !important; max-height: none !important; pointer-events: auto; }
+.unfolded { display: var(--unfolded-display); inset: 0.5rem 0.5rem auto auto !important; max-height: none !important; pointer-events: auto; }
 .unfolded > * { width: auto; max-height: calc(100dvh - 1rem); padding: 0; border-radius: 0.7rem; background: #121024; }
 .unfolded .rhythms { width: 16.5rem; background: none; }
 .unfolded .fold { position: absolute; top: 0; right: 0; color: var(--ink); }
@@ -82,15 +98,15 @@ aside dd { font-variant-numeric: tabular-nums; }
 
 .toolbar {
   position: fixed;
-  left: 50%;
-  bottom: 1rem;
-  translate: -50%;
+  inset-inline: var(--toolbar-sides);
+  bottom: var(--toolbar-bottom);
+  translate: var(--toolbar-shift);
   display: flex;
   align-items: center;
-  gap: 0.15rem;
+  gap: var(--toolbar-gap);
   width: max-content;
-  max-width: calc(100% - 27rem);
-  padding: 0.3rem;
+  max-width: var(--toolbar-width);
+  padding: var(--toolbar-padding);
   border: 1px solid rgb(201 164 255 / 0.16);
   border-radius: 2rem;
   background: var(--glass);
@@ -106,59 +122,95 @@ dialog { font-size: 0.9rem; color: var(--ink); background: #121024; }
 dialog p { color: inherit; }
 dialog h2 { font-style: italic; font-weight: 400; outline: none; }
 
-/* The figures move up out of the toolbar's way. */
-@container (max-width: 62.5rem) or (max-height: 30rem) {
-  .figures { top: 1rem; bottom: auto; flex-direction: column; }
-  .toolbar { max-width: calc(100% - 0.5rem); }
-}
+/* ---- The three layouts ----
+   A window gets just one of them. Each gives every value that places the parts above, so it can be
+   read alone. What's nested in one refines it for part of its range. */
 
-/* The charts and choices fold away behind their button. */
-@container (max-width: 40rem) or (max-height: 30rem) or ((max-width: 62.5rem) and (max-height: 35rem)) {
-  .figures { width: 12rem; min-height: 11.75rem; }
-  .figures > .rhythms { display: none; }
-  .unfold { display: inline-flex; }
-  .unfolded { display: block; }
-}
-
-@container (max-width: 40rem) {
-  main { --edge: 0.9rem; }
-  main > header { max-width: calc(100vw - 13.5rem); }
-  h1 { font-size: 1.4rem; }
-  header p, aside { font-size: 0.72rem; }
-  .figures { top: 0.5rem; right: 0.5rem; }
-  .tally { width: 11.5rem; padding: 0.5rem; }
-  .card-room { top: 7.5rem; }
-}
-
-@container (max-width: 25rem) {
-  .card-room { top: 10rem; }
-  .unfolded .rhythms { width: calc(100vw - 1rem - 2px); }
-}
-
-@container (max-width: 40rem) or (max-height: 30rem) {
-  .toolbar { bottom: 0.5rem; gap: 0; }
-  .toolbar .rival { padding-inline: 0.6rem; }
-  .rival span { position: absolute; width: 1px; height: 1px; overflow: hidden; clip-path: inset(50%); }
-  .breeze { padding: 0 0.2rem; }
-  .breeze input { width: 4rem; }
-}
-
-/* In a short window the toolbar fills most of the road, so it leaves the grate's side free. */
-@container (max-height: 30rem) {
-  .toolbar { left: auto; right: 0.5rem; translate: none; }
-}
-
-/* Where the road is shallow, a touch screen's larger buttons have to squeeze in below the grate. */
-@media (pointer: coarse) {
-  @container (max-width: 23.5rem) or (30rem < height <= 35rem) {
-    .toolbar { --control-height: 2.5rem; bottom: 0.25rem; padding: 0.1rem; }
-    .toolbar .icon { flex-shrink: 1; }
-    .breeze { flex-shrink: 0; }
+/* A laptop has the charts open in the bottom corner, and the toolbar keeps clear of them. */
+@container (width > 62.5rem) and (height > 30rem) {
+  main {
+    --edge: 1.5rem; --header-width: 17rem; --card-top: 8.5rem;
+    --figures-inset: auto 1rem 1rem auto; --figures-direction: column-reverse;
+    --figures-width: 15.5rem; --rhythms-height: var(--charts-height);
+    --charts-display: block; --unfold-display: none; --unfolded-display: none;
+    --toolbar-sides: 50% auto; --toolbar-shift: -50%; --toolbar-bottom: 1rem;
+    --toolbar-width: calc(100% - 27rem); --toolbar-gap: 0.15rem; --toolbar-padding: 0.3rem;
   }
 }
 
-/* In the shortest, a moth's card moves up to clear the grate. */
-@container (max-height: 22.5rem) {
-  .card-room { top: 6.5rem; }
-  .moth { padding-block: 0.4rem; }
+/* A tablet has the figures at the top, out of the toolbar's way. */
+@container (40rem < width <= 62.5rem) and (height > 30rem) {
+  main {
+    --edge: 1.5rem; --header-width: 17rem; --card-top: 8.5rem;
+    --figures-inset: 1rem 1rem auto auto; --figures-direction: column;
+    --figures-width: 15.5rem; --rhythms-height: var(--charts-height);
+    --charts-display: block; --unfold-display: none; --unfolded-display: none;
+    --toolbar-sides: 50% auto; --toolbar-shift: -50%; --toolbar-bottom: 1rem;
+    --toolbar-width: calc(100% - 0.5rem); --toolbar-gap: 0.15rem; --toolbar-padding: 0.3rem;
+  }
+
+  /* A low one folds the charts away, as a phone does. */
+  @container (height <= 35rem) {
+    main {
+      --figures-width: 12rem; --rhythms-height: var(--unfold-height);
+      --charts-display: none; --unfold-display: inline-flex; --unfolded-display: block;
+    }
+  }
+}
+
+/* A phone, either way up, has the charts behind their button, and a toolbar of icons. */
+@container (width <= 40rem) or (height <= 30rem) {
+  main {
+    --edge: 1.5rem; --header-width: 17rem; --card-top: 8.5rem;
+    --figures-inset: 1rem 1rem auto auto; --figures-direction: column;
+    --figures-width: 12rem; --rhythms-height: var(--unfold-height);
+    --charts-display: none; --unfold-display: inline-flex; --unfolded-display: block;
+    --toolbar-sides: 50% auto; --toolbar-shift: -50%; --toolbar-bottom: 0.5rem;
+    --toolbar-width: calc(100% - 0.5rem); --toolbar-gap: 0; --toolbar-padding: 0.3rem;
+  }
+
+  button.rival { padding-inline: 0.6rem; }
+  .rival span { position: absolute; width: 1px; height: 1px; overflow: hidden; clip-path: inset(50%); }
+  .breeze { padding: 0 0.2rem; }
+  .breeze input { width: 4rem; }
+
+  /* A narrow one has smaller words, nearer the edges. */
+  @container (width <= 40rem) {
+    main {
+      --edge: 0.9rem; --header-width: calc(100vw - 13.5rem); --card-top: 7.5rem;
+      --figures-inset: 0.5rem 0.5rem auto auto;
+    }
+
+    h1 { font-size: 1.4rem; }
+    header p, aside { font-size: 0.72rem; }
+    .tally { width: 11.5rem; padding: 0.5rem; }
+  }
+
+  /* In the narrowest, the instructions wrap further down, and the panel fills the width. */
+  @container (width <= 25rem) {
+    main { --card-top: 10rem; }
+    .unfolded .rhythms { width: calc(100vw - 1rem - 2px); }
+  }
+
+  /* In a short one the toolbar fills most of the road, so it leaves the grate's side free. */
+  @container (height <= 30rem) {
+    main { --toolbar-sides: auto 0.5rem; --toolbar-shift: none; }
+  }
+
+  /* In the shortest, a moth's card moves up to clear the grate. */
+  @container (height <= 22.5rem) {
+    main { --card-top: 6.5rem; }
+    .moth { padding-block: 0.4rem; }
+  }
+}
+
+/* In any layout where the road is shallow, a touch screen's larger buttons have to squeeze in below
+   the grate. */
+@media (pointer: coarse) {
+  @container (width <= 23.5rem) or (30rem < height <= 35rem) {
+    main { --toolbar-bottom: 0.25rem; --toolbar-padding: 0.1rem; }
+    .toolbar > * { --control-height: 2.5rem; }
+    .toolbar .icon { flex-shrink: 1; }
+    .breeze { flex-shrink: 0; }
+  }
 }
