@@ -6,7 +6,7 @@ import contextlib, functools, http.server, itertools, json, math, os, signal, su
 import tempfile, threading, time
 
 NAMED_WINDOWS = [
-    (320, 568), (344, 882), (360, 640), (380, 740), (568, 320), (667, 375),
+    (320, 568), (344, 882), (360, 640), (360, 720), (380, 740), (568, 320), (667, 375),
     (1024, 640), (1024, 768), (1100, 700), (1280, 600), (1366, 650), (1920, 1080),
 ]
 
@@ -14,7 +14,9 @@ NAMED_WINDOWS = [
 WIDTHS = [320, 376, 377, 400, 401, 568, 640, 641, 1000, 1001]
 HEIGHTS = [320, 360, 361, 480, 481, 560, 561, 568, 900]
 
-PARTS = ["header", ".tally", ".moth", ".toolbar", ".unfold, .figures > .rhythms"]
+# These common sizes are tried with 16 px text too.
+COMMON_WIDTHS = [360, 380, 480, 667, 844, 1440]
+COMMON_HEIGHTS = [375, 430, 740]
 
 
 class Browser:
@@ -98,8 +100,8 @@ def open_street(has_touch_screen):
         server.shutdown()
 
 
-def is_inside(inner, outer):
-    return all(outer[k] - 0.1 <= inner[k] and inner[k + 2] <= outer[k + 2] + 0.1 for k in (0, 1))
+def is_inside(inner, outer, slack=0.1):
+    return all(outer[k] - slack <= inner[k] and inner[k + 2] <= outer[k + 2] + slack for k in (0, 1))
 
 
 def overlap(one, other):
@@ -110,15 +112,21 @@ def faults_in(browser, width, height, text_size):
     unit = min(height / 100, width / 76)
     x, y = width * 0.17, height - 15 * unit
     taken = {"the grate": (x - 5.1 * unit, y - 2 * unit, x + 5.1 * unit, y + 2 * unit)}
-    for part in PARTS:
-        [box] = browser.boxes(part)
-        if not is_inside(box, (0, 0, width, height)):
+    parts = browser.run('[...document.querySelectorAll("[data-part]")].map(part => part.dataset.part)')
+    assert len(set(parts)) == 5, parts
+    for part in dict.fromkeys(parts):
+        # The rhythms are either their charts or the button that unfolds them, and never both.
+        [box] = browser.boxes(f"[data-part={part}]")
+        if not is_inside(box, (0, 0, width, height), slack=0):
             yield f"{part} is cut off"
         yield from (f"{part} covers {other}" for other in taken if overlap(box, taken[other]))
-        pieces = browser.boxes(f":is({part}) :is(button, input, h1, h2, p, dt, dd)")
+        pieces = browser.boxes(f"[data-part={part}] :is(button, input, h1, h2, p, dt, dd)")
         if not all(is_inside(piece, box) for piece in pieces):
             yield f"something spills out of {part}"
         taken[part] = box
+
+    if taken["title"][2] > taken["tally"][0]:
+        yield "the title isn't left of the tally"
 
     # A basket is hung clear of these rooms while they're emptier, so they mustn't have had to grow.
     for room in [".figures", ".card-room"]:
@@ -134,8 +142,10 @@ def faults_in(browser, width, height, text_size):
 
 
 def windows_for(text_size):
+    widths = WIDTHS + (COMMON_WIDTHS if text_size == 16 else [])
+    heights = HEIGHTS + (COMMON_HEIGHTS if text_size == 16 else [])
     scaled = [(math.ceil(width * text_size / 16), math.ceil(height * text_size / 16))
-              for width in WIDTHS for height in HEIGHTS if max(width, height) >= 568]
+              for width in widths for height in heights if max(width, height) >= 568]
     return NAMED_WINDOWS + scaled
 
 

@@ -1,4 +1,5 @@
-// The page: a canvas that fills the window, with a few words and controls over it.
+// The page: a canvas that fills the window, with a few words and controls over it. Each of those is
+// marked with a `data-part`, by which the tests of the layout find them all.
 import browser
 import shading { Vec2, vec2 }
 import extra/gestures

@@ -28,6 +28,14 @@ test "the grate can't leave the road, and a basket can't leave the window" {
   expect allowed_place(:jasmine, vec2(-500, 9), view) == vec2(-74, -29.5)
 }
 
+// test/layout.py keeps the words and controls clear of this place.
+test "the grate starts 17% of the way across the window, and 15 units from its bottom" (shape: u8) {
+  world = World.new(shape_of(shape), 1, moths: 0)
+  at = world.sources[0].at
+  expect street.uv_of(world.view, at).x.is_near(0.17, 0.0001) and at.y == -15
+  expect world.view.size.y.is_near(max(100, 76 / shape_of(shape).clamp(0.25, 5)), 0.001)
+}
+
 test "whatever the viewer does, every source is in sight, with or without a tick" (
   steps: List<(Meddling, Bool)>,
 ) {

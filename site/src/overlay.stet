@@ -3,13 +3,14 @@ import page { Rect }
 import shading { vec2 }
 import ./arrangement { Cover }
 
-// The style sheet keeps room in `.figures` for all three scents, and in `.card-room` for a card.
-pub const parts: List<Text> = ["main > header", ".figures", ".card-room", ".toolbar"]
+// The rooms that the style sheet keeps for them. `.figures` has room for all three scents, and
+// `.card-room` for a card, even while they're empty.
+pub const rooms: List<Text> = ["main > header", ".figures", ".card-room", ".toolbar"]
 
 // All that they cover now or may come to cover in this window.
 pub fn covers() -> List<Cover> {
   window = page.rect("canvas") else panic("the street is always there")
-  parts.filter_map(part => page.rect(part)).map(box => cover_of(box, window))
+  rooms.filter_map(room => page.rect(room)).map(box => cover_of(box, window))
 }
 
 pub fn cover_of(box: Rect, window: Rect) -> Cover {

@@ -5,14 +5,14 @@ import ./portrait { Portrait, strip_ticks }
 import ./stage
 
 pub view Title() {
-  <header>
+  <header data-part="title">
     <h1>"Violet Plume"</h1>
     <p>"Drag the grate. Tap the air to hang a rival scent. Sweep through it to stir the breeze."</p>
   </header>
 }
 
 pub view Tally(census: Census) {
-  <aside class="tally" aria-label="The swarm">
+  <aside class="tally" data-part="tally" aria-label="The swarm">
     <dl class="following">
       for entry in census.following {
         <div class="scent-{entry.scent.name}">
@@ -30,7 +30,7 @@ pub view Tally(census: Census) {
 }
 
 pub view MothCard(moth: Portrait) {
-  <aside class="moth" aria-label="The moth in the spotlight">
+  <aside class="moth" data-part="card" aria-label="The moth in the spotlight">
     <div>
       <h2>"Moth {moth.number.with_commas()}"</h2>
       <button

@@ -13,7 +13,12 @@ const chart_height = 28
 // The style sheet shows one of these: the sources, or in a small window, a button that opens them.
 pub view RhythmPanel(census: Census) {
   <Sources census={census}/>
-  <menus.Popover class="ghost unfold" popup_label="Rhythms and charts" popup_class="unfolded">
+  <menus.Popover
+    class="ghost unfold"
+    data-part="rhythms"
+    popup_label="Rhythms and charts"
+    popup_class="unfolded"
+  >
     view label() { <Icon name={icons.chart_column}/> "Rhythms" }
     <Sources census={census}/>
     // A tap outside closes it too, but also reaches the street.
@@ -24,7 +29,7 @@ pub view RhythmPanel(census: Census) {
 }
 
 view Sources(census: Census) {
-  <section class="rhythms" aria-label="Rhythms">
+  <section class="rhythms" data-part="rhythms" aria-label="Rhythms">
     <h2>"Rhythms, and the gaps that moths expect"</h2>
     for entry in census.following { <SourceRow entry={entry}/> }
   </section>

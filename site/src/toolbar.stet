@@ -7,7 +7,7 @@ import ./scent { Scent }
 import ./stage
 
 pub view Toolbar(census: Census) {
-  <div class="toolbar" role="group" aria-label="Controls">
+  <div class="toolbar" data-part="toolbar" role="group" aria-label="Controls">
     for rival in [Scent.honeysuckle, Scent.jasmine] key rival {
       <button
         class="ghost rival scent-{rival.name}"

@@ -117,7 +117,8 @@ test "on a phone a finger can tap Hunt again, and the tap doesn't reach the stre
   (card, button) = (tab.bounding_box(css(".moth")), tab.bounding_box("Hunt again"))
   expect is_inside(button, card) and button.height >= 32.0
   expect not button.overlaps(tab.bounding_box(css(".moth h2")))
-  others = tab.bounding_boxes(css("header, .tally, .unfold, .toolbar"))
+  others = tab.bounding_boxes(css("[data-part]:not(.moth)"))
+  expect others.size == 4
   expect (others + [first_grate(tab, width, height)]).all(box => not card.overlaps(box))
 
   // A tap that reached the street would hang the jasmine again.

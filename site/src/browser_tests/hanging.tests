@@ -9,8 +9,6 @@ import ./steps { drag, open_street, skip, slide, touch }
 
 with test_tabs
 
-const words_and_controls = "header, .tally, .moth, .toolbar, .unfold, .figures > .rhythms"
-
 fn rect_of(tab: BrowserTab, selector: Str) -> Rect {
   box = tab.bounding_box(css(selector))
   Rect { x: box.x, y: box.y, width: box.width, height: box.height }
@@ -19,7 +17,7 @@ fn rect_of(tab: BrowserTab, selector: Str) -> Rect {
 // Where the page's window would have the honeysuckle and the jasmine, if keys hung them in turn.
 fn hung_places(tab: BrowserTab, keys: [Str], lean: Int?) -> (Vec2, Vec2) {
   window = rect_of(tab, "canvas")
-  covers = overlay.parts.map(part => overlay.cover_of(rect_of(tab, part), window))
+  covers = overlay.rooms.map(room => overlay.cover_of(rect_of(tab, room), window))
   var twin = World.new(F32(window.width / window.height), 1, moths: 0)
   if lean is some(degrees) { twin.lean_breeze(F32(degrees).to_radians()) }
   for key in keys {
@@ -40,9 +38,9 @@ fn basket_box(tab: BrowserTab, at: Vec2) -> BoundingBox {
 
 fn are_in_the_clear(tab: BrowserTab, honeysuckle: Vec2, jasmine: Vec2) -> Bool {
   (one, other) = (basket_box(tab, honeysuckle), basket_box(tab, jasmine))
-  not one.overlaps(other)
-    and tab.bounding_boxes(css(words_and_controls))
-      .all(box => not box.overlaps(one) and not box.overlaps(other))
+  parts = tab.bounding_boxes(css("[data-part]"))
+  expect parts.size == 5
+  not one.overlaps(other) and parts.all(box => not box.overlaps(one) and not box.overlaps(other))
 }
 
 test "with the breeze to the left, the buttons hang baskets where a drag can carry them" {

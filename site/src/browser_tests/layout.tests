@@ -5,42 +5,6 @@ import ./steps { open_street, skip }
 
 with test_tabs
 
-test "in any window, the words and controls keep clear of each other and of the grate" {
-  set_time_limit(4m)
-  tab = open_street()
-  tab.set_gpu_drawing(false)
-  for key in ["h", "j", "f", "p"] { tab.press(key) }
-  wait(125ms)
-
-  var clashes = List<Text>()
-  for width in [320, 360, 380, 401, 480, 568, 640, 641, 667, 844, 1000, 1001, 1440] {
-    for height in [320, 361, 375, 430, 480, 481, 561, 568, 740, 900] {
-      if max(width, height) < 568 { continue }
-      tab.resize(width, height)
-      var boxes: List<(Str, BoundingBox)> = [("grate", first_grate(tab, width, height))]
-      is_folded = tab.is_visible(css(".unfold"))
-      expect is_folded != tab.is_visible(css(".rhythms"))
-      for name in [
-        "header",
-        ".tally",
-        ".moth",
-        ".toolbar",
-        if is_folded { ".unfold" } else { ".rhythms" },
-      ] {
-        box = tab.bounding_box(css(name))
-        expect is_inside(box, tab.bounding_box(css("canvas")))
-        for (other, its_box) in boxes {
-          if box.overlaps(its_box) { clashes.push("{name} and {other} at {width}x{height}") }
-        }
-
-        boxes.push((name, box))
-      }
-    }
-  }
-
-  expect clashes == []
-}
-
 test "on a narrow touch screen the toolbar fits, and a finger can drag the grate from its middle" {
   set_time_limit(4m)
   (width, height) = each((320, 568), (344, 882))

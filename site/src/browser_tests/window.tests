@@ -161,17 +161,11 @@ test "a playing phone that's turned keeps its baskets apart, and puts back what 
 
 // ---- The street has the window's shape ----
 
-test "on a phone the controls fit, and the street is drawn to the new shape" {
+test "in a phone's window the street is drawn to the new shape" {
   set_time_limit(4m)
   tab = open_street()
   tab.resize(360, 720)
   skip(tab, 1s)
-  (bar, title, tally) = (
-    tab.bounding_box(css(".toolbar")),
-    tab.bounding_box(css("header")),
-    tab.bounding_box(css(".tally")),
-  )
-  expect bar.x >= 0.0 and bar.x + bar.width <= 360.0 and title.x + title.width <= tally.x
 
   // The window is now 76 units wide, with a lamp just right of its middle.
   expect tab.color_at(css("canvas"), 184.7, 523.4).r > 220
