@@ -100,6 +100,11 @@ pub fn chosen_rhythms(tab: BrowserTab) -> List<Text> {
   tab.texts(css(".choices [aria-pressed=true]"))
 }
 
+// The fuel that the page says has been drunk, is carried and has been burned.
+pub fn ledger_of(tab: BrowserTab) -> List<Int> {
+  tab.texts(css(".ledger dd")).map(text => text.replace(",", "").to_int() else panic("no number"))
+}
+
 // What the tally should say of a street that has only its grate.
 pub fn figures_of(twin: World) -> List<Text> {
   tanks = twin.moths.map(moth => moth.mind.tank)

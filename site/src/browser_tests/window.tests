@@ -4,8 +4,8 @@ import test_tabs { BrowserTab, css, wait }
 import ../helpers { run_for }
 import ../street
 import ./looking {
-  across, color_at, figures_of, has_baskets_at, has_grate_at, is_golden, is_violet, line_of,
-  place_of, share_of, some_of, twin_so_far,
+  across, color_at, figures_of, has_baskets_at, has_grate_at, is_golden, is_violet, ledger_of,
+  line_of, place_of, share_of, some_of, twin_so_far,
 }
 import ./steps { drag, open_street, skip, tap, turn }
 
@@ -184,7 +184,7 @@ test "a phone that sleeps one way up and wakes the other has the same swarm, in 
   expect has_round_moon(tab)
 
   // A new swarm would have burned no more than one that has only just been opened.
-  burned = tab.texts(css(".ledger dd"))[2].replace(",", "").to_int() else 0
+  burned = ledger_of(tab)[2]
   expect burned > twin_so_far().0.moths.sum(moth => moth.mind.tank.burned) + 100_000
 
   drag(tab, vec2(-32, -15), vec2(10, -18))
