@@ -7,8 +7,7 @@ test "the spotlight keeps to a hunting moth, and moves on when the hunt is over"
   expect world.moths[spotlight.number].mind.search.is_surging()
   for _ in 0..90 * ticks_per_second {
     before = spotlight.number
-    world.tick()
-    spotlight.tick(world)
+    play(edit world, edit spotlight, 1)
     chosen.add(spotlight.number)
     expect spotlight.number == before or world.moths[before].mind.search.trail is none
     expect spotlight.track.last()?.at == world.moths[spotlight.number].at
